@@ -1,0 +1,37 @@
+// What stands in the arc's way: fans that push it, and glass that it can't pass through.
+import ./path { Segment }
+import ./vector { Side, Vector }
+
+// The rules move in ticks, so that a climb plays the same on every screen.
+pub const ticks_per_second = 60
+pub const tick_seconds = 1.0 / F64(ticks_per_second)
+
+// How far above and below a fan its draft is felt.
+pub const draft_radius = 130.0
+
+// A fan on the wall, which blows right across the tower.
+pub data Fan { height: F64, toward: Side }
+
+// The fan's push at a height, where 1 is as strong as the player's breath, and left is negative.
+pub fn Fan.draft_at(self, height: F64) -> F64 {
+  offset = (height - @height) / draft_radius
+  @toward.sign * max(0.0, 1.0 - offset * offset)
+}
+
+// A baffle is the glass within this distance of a segment.
+pub const glass_radius = 11.0
+
+// Moves a point that has sunk into the glass back to its surface.
+pub fn outside_glass(point: Vector, baffles: [Segment]) -> Vector {
+  for baffle in baffles {
+    core = baffle.nearest_to(point)
+    if core.distance_to(point) < glass_radius { return core + (point - core).unit() * glass_radius }
+  }
+
+  point
+}
+
+// A line may graze the glass, since an arc that rests on a baffle has to be able to jump off it.
+pub fn is_clear(line: Segment, baffles: [Segment]) -> Bool {
+  baffles.all(baffle => baffle.gap_to(line) > glass_radius * 0.8)
+}
