@@ -1,4 +1,5 @@
 // Everything about a tower that doesn't change during a climb.
+import math
 import ./fixtures { Fan }
 import ./path { Segment }
 import ./vector { Side }
@@ -22,6 +23,8 @@ pub fn Tower.electrode(self, side: Side) -> read Electrode {
 }
 
 pub fn Tower.top(self) -> F64 { min(@left.trunk.top(), @right.trunk.top()) }
+
+pub fn Tower.draft_at(self, height: F64) -> F64 { math.sum_of(@fans, fan => fan.draft_at(height)) }
 
 pub fn Tower.width_at(self, height: F64) -> F64 {
   @right.trunk.at(height).x - @left.trunk.at(height).x
