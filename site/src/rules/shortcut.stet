@@ -33,6 +33,7 @@ fn End.place(self, points: [Vector], trunk: Wire) -> Vector {
 // Every jump goes through here, so the search below is free to suggest anything.
 pub fn Shortcut.improve(self, arc: Arc, tower: Tower, air: Air) -> Arc? {
   require arc.stands_in(tower)
+  claim if result is some(better) { identical(better, @reroute(arc, tower)) }
   claim if result is some(better) {
     better.stands_in(tower)
       and air.resistance(better.points(tower)) < air.resistance(arc.points(tower))
