@@ -54,7 +54,7 @@ pub fn lean(points: [Vector]) -> Side? {
 // A foot crawls faster when the arc pulls it upward, and when it has fallen behind the other.
 fn foot_goal(foot: Foot, other: Foot, pull: Vector) -> F64 {
   pace = 0.7 + 0.45 * pull.unit().y + (other.height - foot.height) / 120.0
-  foot.height + crawl_speed * pace.clamp(0.4, 1.6) * tick_seconds
+  foot.height + crawl_speed * pace.clamp(0.55, 1.6) * tick_seconds
 }
 
 fn drifted_beads(

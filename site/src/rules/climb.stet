@@ -1,0 +1,81 @@
+// One climb of a tower: the arc, the player's breath, the fireflies and the score.
+import ./firefly { Firefly, Kind }
+import ./fixtures { ticks_per_second }
+import ./spark { Spark }
+import ./tower { Tower }
+import ./vector { Side, Vector }
+
+// A breath takes a moment to build and to die away, so that a tap is a gentle puff.
+const breath_change = 1.0 / 6.0
+
+// A firefly that's caught this soon after the last one adds to a chain.
+const chain_ticks = ticks_per_second
+
+// The second firefly of a chain is worth double, the third triple, and so on.
+pub data Catch { place: Vector, kind: Kind, chain: Int }
+
+pub fn Catch.charge(self) -> Int { @kind.charge * @chain }
+
+// Something for the page to show or play.
+pub type Event =
+  | caught(Catch)
+  | jumped(abandoned: List<Vector>)
+  | snapped(List<Vector>)
+  | struck
+  | finished
+
+pub type Climb {
+  pub readonly spark: Spark,
+  pub readonly fireflies: List<Firefly>,
+  pub readonly breath: F64 = 0.0,
+  pub readonly ticks: Int = 0,
+  pub readonly charge: Int = 0,
+  pub readonly snaps: Int = 0,
+  chain: Int = 0,
+  last_catch_tick: Int = 0,
+}
+
+pub fn Climb.new(tower: Tower, fireflies: [Firefly]) -> Climb {
+  Climb { spark: Spark(tower), fireflies }
+}
+
+pub fn Climb.is_finished(self) -> Bool { @spark.highest >= @spark.tower.top() and @spark.is_lit() }
+pub fn Climb.caught_count(self) -> Int { @fireflies.count(firefly => firefly.is_caught()) }
+
+pub fn Climb.tick(edit self, blowing: Side?) -> List<Event> {
+  var events = List<Event>()
+  if @is_finished() { return events }
+  @ticks += 1
+  @breath += ((blowing?.sign else 0.0) - @breath).clamp(-breath_change, breath_change)
+  before = @spark.points()
+  match @spark.tick(@breath) {
+    :jumped => events.push(:jumped(before))
+    :snapped => {
+      @snaps += 1
+      events.push(:snapped(@spark.points()))
+    }
+    :struck => events.push(:struck)
+    :climbed | :waited => {}
+  }
+
+  for prize in @catch_fireflies() {
+    @charge += prize.charge()
+    events.push(:caught(prize))
+  }
+
+  if @is_finished() { events.push(:finished) }
+  events
+}
+
+fn Climb.catch_fireflies(edit self) -> List<Catch> {
+  points: List<Vector> = if @spark.is_lit() { @spark.points() } else { [] }
+  var catches = List<Catch>()
+  for edit firefly in @fireflies {
+    if not firefly.meet(points, @ticks) { continue }
+    @chain = if @ticks - @last_catch_tick <= chain_ticks { @chain + 1 } else { 1 }
+    @last_catch_tick = @ticks
+    catches.push(Catch { place: firefly.place(@ticks), kind: firefly.kind, chain: @chain })
+  }
+
+  catches
+}

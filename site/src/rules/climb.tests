@@ -1,0 +1,53 @@
+import ./samples { ladder }
+
+fn climb_past(fireflies: [Firefly]) -> Climb {
+  Climb(ladder([(0.0, 170.0), (700.0, 170.0)]), fireflies)
+}
+
+fn blow(edit climb: Climb, side: Side?, ticks: Int) -> List<Event> {
+  var events = List<Event>()
+  for _ in 0..ticks { events.append(climb.tick(side)) }
+  events
+}
+
+fn worker(x: F64, y: F64) -> Firefly { Firefly { home: Vector(x, y) } }
+
+test "an arc that only floats through a firefly doesn't catch it" {
+  var climb = climb_past([worker(0.0, 300.0)])
+  expect blow(edit climb, none, 600) == [:finished]
+  expect climb.caught_count() == 0 and climb.charge == 0
+}
+
+test "a loop catches the firefly on its side, once" {
+  var climb = climb_past([worker(130.0, 180.0), worker(-130.0, 180.0)])
+  _ = blow(edit climb, :right, 100)
+  expect climb.fireflies.map(firefly => firefly.is_caught()) == [true, false]
+  expect climb.charge == 10
+}
+
+test "three in one loop are worth 10, 20 and 30, and a later one is worth 10 again" {
+  var climb = climb_past([
+    worker(120.0, 170.0), worker(130.0, 185.0), worker(135.0, 175.0), worker(-130.0, 500.0),
+  ])
+  _ = blow(edit climb, :right, 100)
+  expect climb.charge == 60
+  _ = blow(edit climb, none, 150)
+  _ = blow(edit climb, :left, 100)
+  expect climb.charge == 70
+}
+
+test "a queen has to be held for longer, and a snap lets her go" {
+  var climb = climb_past([Firefly { home: Vector(220.0, 220.0), kind: :queen }])
+  while climb.snaps == 0 { _ = climb.tick(:right) }
+  expect climb.fireflies[0].held_ticks > Kind.worker.ticks_to_catch
+  expect blow(edit climb, none, 70) == [:struck]
+  expect climb.fireflies[0].held_ticks == 0 and climb.charge == 0 and climb.snaps == 1
+}
+
+test "nothing more happens at the top" {
+  var climb = climb_past([])
+  _ = blow(edit climb, none, 600)
+  (ticks, points) = (climb.ticks, climb.spark.points())
+  expect blow(edit climb, :left, 200) == []
+  expect climb.ticks == ticks and climb.spark.points() == points
+}
