@@ -39,7 +39,10 @@ pub fn Climb.new(tower: Tower, fireflies: [Firefly]) -> Climb {
   Climb { spark: Spark(tower), fireflies }
 }
 
-pub fn Climb.is_finished(self) -> Bool { @spark.highest >= @spark.tower.top() and @spark.is_lit() }
+pub fn Climb.is_finished(self) -> Bool {
+  @spark.arc.height() >= @spark.tower.top() and @spark.is_lit()
+}
+
 pub fn Climb.caught_count(self) -> Int { @fireflies.count(firefly => firefly.is_caught()) }
 
 pub fn Climb.tick(edit self, blowing: Side?) -> List<Event> {

@@ -12,7 +12,8 @@ pub fn Wire.spans(self, height: F64) -> Bool { @bottom() <= height <= @top() }
 pub fn Wire.at(self, height: F64) -> Vector {
   next = @points.partition_point(point => point.y < height).clamp(1, @points.size - 1)
   (below, above) = (@points[next - 1], @points[next])
-  Vector(below.toward(above, (height - below.y) / (above.y - below.y)).x, height)
+  share = ((height - below.y) / (above.y - below.y)).clamp(0.0, 1.0)
+  Vector(below.toward(above, share).x, height)
 }
 
 // A wire that forks off `toward` one side of a trunk. It either rejoins the trunk or ends in the
