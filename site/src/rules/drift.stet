@@ -2,7 +2,7 @@
 // units per second.
 import math { pi }
 import ./arc { Arc, bead_count }
-import ./fixtures { glass_radius, outside_glass, tick_seconds }
+import ./fixtures { glass_radius, keep_off_glass, tick_seconds }
 import ./path
 import ./tower { Tower, half_width }
 import ./vector { Side, Vector }
@@ -79,10 +79,14 @@ fn drifted_beads(
   spacing = length / F64(last)
   pull_taut(edit moved, tension * (length + tautness) * tick_seconds / (spacing * spacing))
   for i in 1..last {
-    moved[i] = kept_in(tower, points[i] + (moved[i] - points[i]).limited_to(longest_move))
+    moved[i] = points[i] + (moved[i] - points[i]).limited_to(longest_move)
   }
 
-  path.spread(moved, bead_count).map(bead => kept_in(tower, bead))
+  // Spacing the beads out again cuts corners, so they have to be kept in after that too.
+  keep_in(edit moved, tower)
+  var spaced: List<Vector> = [ends.0] + path.spread(moved, bead_count) + [ends.1]
+  keep_in(edit spaced, tower)
+  spaced[1..=bead_count]
 }
 
 fn velocity(points: [Vector], i: Int, wind: F64) -> Vector {
@@ -95,8 +99,9 @@ fn velocity(points: [Vector], i: Int, wind: F64) -> Vector {
   Vector(wind_speed * push, lift) + outward * (swell_speed * push.abs())
 }
 
-fn kept_in(tower: Tower, point: Vector) -> Vector {
-  outside_glass(Vector(point.x.clamp(-half_width, half_width), point.y), tower.baffles)
+fn keep_in(edit points: [Vector], tower: Tower) {
+  for i in 1..points.size - 1 { points[i].x = points[i].x.clamp(-half_width, half_width) }
+  keep_off_glass(edit points, tower.baffles)
 }
 
 // Draws each inner point toward its neighbors. Doing that a point at a time would blow up when the

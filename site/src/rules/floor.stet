@@ -95,8 +95,9 @@ fn electrode(floors: [Floor], side: Side) -> Electrode {
       points.push(Vector(point.x + wander(point.y, side) * freedom, point.y))
     }
 
+    trunk = Wire { points: copy points }
     for fork in floor.forks {
-      if fork.side == side { branches.push(fork.branch(Wire { points }, base)) }
+      if fork.side == side { branches.push(fork.branch(trunk, base)) }
     }
 
     base += floor.height

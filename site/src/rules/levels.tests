@@ -1,0 +1,92 @@
+import ./climb { Climb }
+import ./floor { stack }
+import ./floors
+import ./path { Segment }
+import ./tower { half_width, narrow }
+import ./vector { Side, Vector }
+import ./wire { Electrode, Wire }
+
+fn wires_of(electrode: Electrode) -> List<Wire> {
+  electrode.branches.map(branch => branch.wire) + [electrode.trunk]
+}
+
+fn pieces(points: [Vector]) -> List<Segment> {
+  List.filled_by(points.size - 1, i => Segment { from: points[i], to: points[i + 1] })
+}
+
+fn touches(point: Vector, electrode: Electrode) -> Bool {
+  wires_of(electrode).any(wire => pieces(wire.points).any(piece => piece.distance_to(point) < 1e-6))
+}
+
+fn floor_heights(level: Level) -> List<F64> {
+  var heights: List<F64> = [0.0]
+  for i, floor in level.floors() { heights.push(heights[i] + floor.height) }
+  heights
+}
+
+test "opposite wires never meet, and are narrow only at the gaps between floors" {
+  for level in Level.all {
+    tower = stack(level.floors()).spark.tower
+    gaps = floor_heights(level)
+    expect tower.gaps() == gaps
+    for point in wires_of(tower.left).flat_map(wire => wire.points) {
+      for right in wires_of(tower.right).filter(wire => wire.spans(point.y)) {
+        width = right.at(point.y).x - point.x
+        expect width > 39.9
+        expect width > narrow or gaps.any(gap => gap.is_near(point.y, 90.0))
+      }
+    }
+  }
+}
+
+test "every wire runs upward inside the walls, and clear of the glass" {
+  for level in Level.all {
+    tower = stack(level.floors()).spark.tower
+    for piece in (wires_of(tower.left) + wires_of(tower.right)).flat_map(
+      wire => pieces(wire.points)
+    ) {
+      expect piece.from.y < piece.to.y and piece.to.x.abs() < half_width
+      expect tower.baffles.all(baffle => baffle.gap_to(piece) > 20.0)
+    }
+  }
+}
+
+// This judges by where the arc's points really are, and doesn't ask the rules.
+fn tick_and_check(edit climb: Climb, blowing: Side?) {
+  before = climb.spark.points()
+  events = climb.tick(blowing)
+  points = climb.spark.points()
+  tower = climb.spark.tower
+  expect points.all(point => point.x.abs() <= half_width + 11.0 and point.y.is_finite())
+  expect pieces(points).all(piece => tower.baffles.all(baffle => baffle.gap_to(piece) > 0.0))
+  if climb.ticks % 10 == 0 or not events.is_empty() {
+    expect touches(points[0], tower.left) and touches(points[48], tower.right)
+  }
+
+  // Short of a jump or a restart, no part of the arc leaps.
+  if not events.any(event => event is :jumped(_) | :struck) {
+    for i, point in points { expect point.distance_to(before[i]) < 25.0 }
+  }
+}
+
+test "however it's blown, the arc stays on its wires and out of the glass" (
+  pick: u8,
+  puffs: List<(Side?, u8)>,
+) {
+  set_time_limit(5m)
+  choices = Level.all.flat_map(level => level.floors())
+  var climb = stack([choices[Int(pick) % choices.size]])
+  while climb.ticks < 700 and not climb.is_finished() {
+    for (blowing, ticks) in puffs {
+      for _ in 0..min(Int(ticks), 700 - climb.ticks) { tick_and_check(edit climb, blowing) }
+    }
+
+    tick_and_check(edit climb, none)
+  }
+}
+
+test "a taut arc doesn't cut through the tip of a glass post" {
+  var climb = stack([floors.post])
+  while climb.snaps == 0 and not climb.is_finished() { tick_and_check(edit climb, none) }
+  expect climb.snaps == 1
+}
