@@ -1,0 +1,56 @@
+// The arc itself, and the glimmer of a shortcut. These are light, so they're added to the picture.
+import browser
+import ../rules/path
+import ../rules/spark { Spark, warning_ticks }
+import ../rules/vector { Vector }
+import ./ink { Pen, disc, glow, light, line, noise, outline, stroke }
+
+pub const glimmer_hue = 145.0
+
+// An arc is ice blue at rest, and goes through violet to red as it's stretched.
+pub fn strain_hue(strain: F64) -> F64 { 195.0 + 180.0 * min(strain, 1.0).pow(1.6) }
+
+// The line with a different crackle for each seed. Its ends stay where they are.
+pub fn crackled(points: [Vector], seed: Int, size: F64) -> List<Vector> {
+  List.filled_by(points.size, i => {
+    if i == 0 or i == points.size - 1 { return points[i] }
+    across = (points[i + 1] - points[i - 1]).unit().turned_left()
+    points[i] + across * (size * (noise(seed, i) + noise(seed + 1, i / 3) - 1.0))
+  })
+}
+
+pub fn draw_bolt(pen: Pen, points: [Vector], hue: F64, strength: F64) {
+  outline(pen, points)
+  for (width, share) in [(38.0, 0.04), (25.0, 0.07), (15.0, 0.14), (8.0, 0.35), (4.5, 0.7)] {
+    stroke(pen, light(hue, share * strength), width)
+  }
+
+  stroke(pen, light(hue, strength, lightness: 95), 2.2)
+}
+
+pub fn draw_arc(pen: Pen, spark: Spark, seed: Int) {
+  if not spark.is_lit() { return }
+  (points, strain) = (spark.points(), spark.strain())
+  hue = strain_hue(strain)
+  draw_bolt(pen, crackled(points, seed, 1.5 + 4.0 * strain), hue, 1.0)
+  line(pen, crackled(points, seed + 7, 3.0 + 12.0 * strain), light(hue, 0.5, lightness: 78), 0.9)
+  for foot in [points[0], points[points.size - 1]] {
+    glow(pen, foot, 30.0, hue, 0.9)
+    disc(pen, foot, 4.5, "#fff")
+  }
+}
+
+// A row of green sparks, which thickens into a thread as the jump comes near.
+pub fn draw_glimmer(pen: Pen, spark: Spark, seed: Int) {
+  glimmer = spark.glimmer else return
+  ripeness = min(F64(glimmer.ticks) / F64(warning_ticks), 1.0)
+  span = glimmer.shortcut.line(spark.points(), spark.tower)
+  outline(pen, [span.from, span.to])
+  stroke(pen, light(glimmer_hue, 0.1 + 0.15 * ripeness), 11.0)
+  stroke(pen, light(glimmer_hue, 0.2 + 0.6 * ripeness), 1.0 + 2.0 * ripeness)
+  for i, point in crackled(path.spread([span.from, span.to], 9), seed, 5.0) {
+    disc(pen, point, 1.0 + 2.0 * noise(seed, i), light(glimmer_hue, 0.9, lightness: 75))
+  }
+
+  for end in [span.from, span.to] { glow(pen, end, 16.0 + 12.0 * ripeness, glimmer_hue, 0.8) }
+}

@@ -1,0 +1,48 @@
+// The canvas that fills the window.
+import browser
+import ./controls
+import ./draw/camera { Camera }
+import ./draw/scene { draw_scene }
+import ./game
+import ./rules/vector { Side }
+
+// Past this many pixels, a sharper picture isn't worth the slower frames.
+const most_pixels = 3_000_000.0
+
+pub view Stage() {
+  <canvas
+    id="stage"
+    role="img"
+    aria-label="An electric arc climbing two wires inside a tower"
+    on.mount={await animate(element)}
+    on.pointerdown={if event.button == 0 { controls.press(:pointer(event.id), side_of(event)) }}
+    on.pointermove={controls.slide(:pointer(event.id), side_of(event))}
+    on.pointerup={controls.release(:pointer(event.id))}
+    on.pointercancel={controls.release(:pointer(event.id))}
+    on.contextmenu={event.prevent_default()}
+  ></canvas>
+}
+
+fn side_of(event: PointerEvent) -> Side {
+  if event.x < event.width / 2.0 { :left } else { :right }
+}
+
+fn animate(canvas: HTMLCanvasElement) {
+  pen = canvas.get_context("2d", alpha: false) else return
+  loop {
+    _ = await Window.next_frame()
+    fit_to_window(canvas)
+    camera = Camera { width: F64(canvas.width), height: F64(canvas.height), focus: game.focus }
+    draw_scene(pen, camera, game.climb)
+  }
+}
+
+fn fit_to_window(canvas: HTMLCanvasElement) {
+  (width, height) = Window.size()
+  if width < 1 or height < 1 { return }
+  density = min(window.device_pixel_ratio, (most_pixels / F64(width * height)).sqrt())
+  (across, down) =
+    ((F64(width) * density).to_int_clamped(1), (F64(height) * density).to_int_clamped(1))
+  if canvas.width != across { canvas.width = across }
+  if canvas.height != down { canvas.height = down }
+}
