@@ -2,6 +2,7 @@
 import browser
 import ../rules/climb { Climb }
 import ./camera { Camera }
+import ./fixtures { draw_baffle, draw_draft, draw_fan, draw_firefly }
 import ./ink { Pen }
 import ./plasma { draw_arc, draw_glimmer }
 import ./wires { draw_fork_arrows, draw_gaps, draw_wires }
@@ -14,8 +15,21 @@ pub fn draw_scene(pen: Pen, camera: Camera, climb: Climb) {
   draw_gaps(pen, camera, spark)
   draw_wires(pen, camera, spark.tower)
   draw_fork_arrows(pen, spark)
+  draw_fixtures(pen, camera, climb)
+  draw_draft(pen, spark.arc.height() + 60.0, climb.breath, climb.ticks)
 
   pen.global_composite_operation = :lighter
   draw_glimmer(pen, spark, seed)
   draw_arc(pen, spark, seed)
+}
+
+fn draw_fixtures(pen: Pen, camera: Camera, climb: Climb) {
+  for fan in climb.spark.tower.fans {
+    if camera.sees(fan.height, margin: 130.0) { draw_fan(pen, fan, climb.ticks) }
+  }
+
+  for baffle in climb.spark.tower.baffles { draw_baffle(pen, baffle) }
+  for firefly in climb.fireflies {
+    if camera.sees(firefly.home.y) and not firefly.is_caught() { draw_firefly(pen, firefly, climb.ticks) }
+  }
 }
