@@ -44,6 +44,7 @@ pub fn draw_draft(pen: Pen, height: F64, wind: F64, tick: Int) {
       x = (half_width - 40.0) * (2.0 * along - 1.0) + 18.0 * F64(i - 2)
       Vector(wind.sign() * x, level + 6.0 * (x / 45.0 + F64(wisp)).sin())
     })
+
     line(pen, points, light(210.0, wind.abs() * along * (1.0 - along), lightness: 88), 1.6)
   }
 }
@@ -82,7 +83,8 @@ pub fn draw_firefly(pen: Pen, firefly: Firefly, tick: Int) {
 }
 
 const crown = [
-  Vector(-3, 11), Vector(-4, 15), Vector(-1.5, 13), Vector(0, 16), Vector(1.5, 13), Vector(4, 15), Vector(3, 11), Vector(-3, 11),
+  Vector(-3, 11), Vector(-4, 15), Vector(-1.5, 13), Vector(0, 16), Vector(1.5, 13), Vector(4, 15),
+  Vector(3, 11), Vector(-3, 11),
 ]
 
 fn draw_insect(pen: Pen, flap: F64 = 0.0) {

@@ -3,8 +3,11 @@ import browser
 import ../rules/climb { Climb }
 import ./camera { Camera }
 import ./fixtures { draw_baffle, draw_draft, draw_fan, draw_firefly }
-import ./ink { Pen }
-import ./plasma { draw_arc, draw_glimmer }
+import ./ink { Pen, glow }
+import ./machine { draw_coil, draw_globes }
+import ./masonry { draw_masonry, roof_under }
+import ./night { draw_night }
+import ./plasma { draw_arc, draw_glimmer, strain_hue }
 import ./wires { draw_fork_arrows, draw_gaps, draw_wires }
 
 pub fn draw_scene(pen: Pen, camera: Camera, climb: Climb) {
@@ -12,6 +15,7 @@ pub fn draw_scene(pen: Pen, camera: Camera, climb: Climb) {
   seed = climb.ticks / 3
   pen.reset()
   camera.aim(pen)
+  draw_setting(pen, camera, climb)
   draw_gaps(pen, camera, spark)
   draw_wires(pen, camera, spark.tower)
   draw_fork_arrows(pen, spark)
@@ -23,6 +27,19 @@ pub fn draw_scene(pen: Pen, camera: Camera, climb: Climb) {
   draw_arc(pen, spark, seed)
 }
 
+fn draw_setting(pen: Pen, camera: Camera, climb: Climb) {
+  spark = climb.spark
+  middle = spark.arc.beads[spark.arc.beads.size / 2]
+  strain = if spark.is_lit() { spark.strain() } else { 0.0 }
+  draw_night(pen, camera)
+  draw_masonry(pen, camera, roof_under(spark.tower.top()), middle, climb.ticks)
+  draw_coil(pen, strain)
+  draw_globes(pen, spark.tower.top())
+  if spark.is_lit() {
+    glow(pen, middle, 240.0 + 160.0 * strain, strain_hue(strain), 0.2)
+  }
+}
+
 fn draw_fixtures(pen: Pen, camera: Camera, climb: Climb) {
   for fan in climb.spark.tower.fans {
     if camera.sees(fan.height, margin: 130.0) { draw_fan(pen, fan, climb.ticks) }
@@ -30,6 +47,8 @@ fn draw_fixtures(pen: Pen, camera: Camera, climb: Climb) {
 
   for baffle in climb.spark.tower.baffles { draw_baffle(pen, baffle) }
   for firefly in climb.fireflies {
-    if camera.sees(firefly.home.y) and not firefly.is_caught() { draw_firefly(pen, firefly, climb.ticks) }
+    if camera.sees(firefly.home.y) and not firefly.is_caught() {
+      draw_firefly(pen, firefly, climb.ticks)
+    }
   }
 }
