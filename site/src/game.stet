@@ -1,5 +1,6 @@
 // The game that's on the screen, and the clock that drives it.
 import ./controls
+import ./rules/exposure { Exposure }
 import ./rules/fixtures { tick_seconds }
 import ./rules/floor { stack }
 import ./rules/levels { Level }
@@ -8,6 +9,7 @@ import ./rules/levels { Level }
 const longest_frame = 0.1
 
 pub var climb = stack(Level.cellar.floors())
+pub var exposure = Exposure()
 
 // The height that the camera is looking at, which trails the arc's.
 pub var focus = 0.0
@@ -28,6 +30,8 @@ task run_clock {
 }
 
 fn tick() {
-  _ = @climb.tick(controls.blowing)
+  if @climb.is_finished() { return }
+  events = @climb.tick(controls.blowing)
+  @exposure.record(@climb, events)
   @focus += (@climb.spark.arc.height() - @focus) * 0.08
 }

@@ -33,7 +33,7 @@ fn animate(canvas: HTMLCanvasElement) {
     _ = await Window.next_frame()
     fit_to_window(canvas)
     camera = Camera { width: F64(canvas.width), height: F64(canvas.height), focus: game.focus }
-    draw_scene(pen, camera, game.climb)
+    draw_scene(pen, camera, game.climb, game.exposure)
   }
 }
 

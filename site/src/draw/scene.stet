@@ -1,6 +1,7 @@
 // One frame of the game, from the back to the front.
 import browser
 import ../rules/climb { Climb }
+import ../rules/exposure { Exposure }
 import ./camera { Camera }
 import ./fixtures { draw_baffle, draw_draft, draw_fan, draw_firefly }
 import ./ink { Pen, glow }
@@ -8,9 +9,10 @@ import ./machine { draw_coil, draw_globes }
 import ./masonry { draw_masonry, roof_under }
 import ./night { draw_night }
 import ./plasma { draw_arc, draw_glimmer, strain_hue }
+import ./traces { draw_warm_trail }
 import ./wires { draw_fork_arrows, draw_gaps, draw_wires }
 
-pub fn draw_scene(pen: Pen, camera: Camera, climb: Climb) {
+pub fn draw_scene(pen: Pen, camera: Camera, climb: Climb, exposure: Exposure) {
   spark = climb.spark
   seed = climb.ticks / 3
   pen.reset()
@@ -23,6 +25,7 @@ pub fn draw_scene(pen: Pen, camera: Camera, climb: Climb) {
   draw_draft(pen, spark.arc.height() + 60.0, climb.breath, climb.ticks)
 
   pen.global_composite_operation = :lighter
+  draw_warm_trail(pen, exposure, climb.ticks)
   draw_glimmer(pen, spark, seed)
   draw_arc(pen, spark, seed)
 }

@@ -1,0 +1,51 @@
+// What a camera with its shutter open sees of a climb.
+import ./climb { Catch, Climb, Event }
+import ./vector { Vector }
+
+// The arc leaves a trace this often.
+pub const trace_ticks = 3
+
+// A climb can snap any number of times, so only this many traces of failed tries are kept.
+const most_ghosts = 900
+
+// Most traces are of the arc burning, and the others are of its last moment on a path.
+pub type Cause = burn | jump | snap
+
+pub data Trace { points: List<Vector>, tick: Int, cause: Cause = :burn }
+
+pub type Exposure {
+  // The way up so far, in order.
+  pub readonly traces: List<Trace> = [],
+  // The tries that ended in a snap, which show faintly.
+  pub readonly ghosts: List<Trace> = [],
+  pub readonly catches: List<Catch> = [],
+}
+  claim @ghosts.size <= most_ghosts
+
+pub fn Exposure.new() -> Exposure { Exposure {} }
+
+// Adds the tick that has just been played.
+pub fn Exposure.record(edit self, climb: Climb, events: [Event]) {
+  tick = climb.ticks
+  for event in events {
+    match event {
+      :caught(prize) => @catches.push(prize)
+      :jumped(points) => @traces.push(Trace { points, tick, cause: :jump })
+      :snapped(points) => @traces.push(Trace { points, tick, cause: :snap })
+      :struck => @abandon_above(climb.spark.arc.height())
+      :finished => {}
+    }
+  }
+
+  if climb.spark.is_lit() and tick % trace_ticks == 0 {
+    @traces.push(Trace { points: climb.spark.points(), tick })
+  }
+}
+
+fn Exposure.abandon_above(edit self, height: F64) {
+  ghosts = @ghosts + @traces.filter(trace => trace.height() >= height)
+  @ghosts = ghosts[max(ghosts.size - most_ghosts, 0)..]
+  @traces.retain(trace => trace.height() < height)
+}
+
+pub fn Trace.height(self) -> F64 { min(@points[0].y, @points[@points.size - 1].y) }
