@@ -6,7 +6,7 @@ import ./stage { Stage }
 view Page() {
   <main class="dark" on.keydown={press_key(event)} on.keyup={controls.release(:key(event.code))}>
     <Stage/>
-    <p id="charge">"{game.climb.charge}"</p>
+    <p id="charge">"{game.ascent.climb.charge}"</p>
   </main>
 }
 

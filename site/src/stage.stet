@@ -32,8 +32,13 @@ fn animate(canvas: HTMLCanvasElement) {
   loop {
     _ = await Window.next_frame()
     fit_to_window(canvas)
-    camera = Camera { width: F64(canvas.width), height: F64(canvas.height), focus: game.focus }
-    draw_scene(pen, camera, game.climb, game.exposure)
+    camera = Camera {
+      width: F64(canvas.width),
+      height: F64(canvas.height),
+      focus: game.ascent.focus,
+    }
+
+    draw_scene(pen, camera, game.ascent, Window.matches_media("(prefers-reduced-motion: reduce)"))
   }
 }
 

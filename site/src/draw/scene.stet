@@ -1,7 +1,8 @@
 // One frame of the game, from the back to the front.
 import browser
 import ../rules/climb { Climb }
-import ../rules/exposure { Exposure }
+import ../rules/ascent { Ascent }
+import ./flashes { draw_flash }
 import ./camera { Camera }
 import ./fixtures { draw_baffle, draw_draft, draw_fan, draw_firefly }
 import ./ink { Pen, glow }
@@ -12,9 +13,11 @@ import ./plasma { draw_arc, draw_glimmer, strain_hue }
 import ./traces { draw_warm_trail }
 import ./wires { draw_fork_arrows, draw_gaps, draw_wires }
 
-pub fn draw_scene(pen: Pen, camera: Camera, climb: Climb, exposure: Exposure) {
+// `is_calm` holds the crackle still, for people who have asked for less motion.
+pub fn draw_scene(pen: Pen, camera: Camera, ascent: Ascent, is_calm: Bool) {
+  climb = ascent.climb
   spark = climb.spark
-  seed = climb.ticks / 3
+  seed = if is_calm { 0 } else { ascent.clock / 3 }
   pen.reset()
   camera.aim(pen)
   draw_setting(pen, camera, climb)
@@ -25,9 +28,10 @@ pub fn draw_scene(pen: Pen, camera: Camera, climb: Climb, exposure: Exposure) {
   draw_draft(pen, spark.arc.height() + 60.0, climb.breath, climb.ticks)
 
   pen.global_composite_operation = :lighter
-  draw_warm_trail(pen, exposure, climb.ticks)
+  draw_warm_trail(pen, ascent.exposure, ascent.clock)
   draw_glimmer(pen, spark, seed)
   draw_arc(pen, spark, seed)
+  for flash in ascent.flashes { draw_flash(pen, camera, flash, spark, seed) }
 }
 
 fn draw_setting(pen: Pen, camera: Camera, climb: Climb) {

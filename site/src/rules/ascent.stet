@@ -1,0 +1,40 @@
+// A climb as the player sees it: with its picture, the camera's height and what has just happened.
+import ./climb { Climb, Event }
+import ./exposure { Exposure }
+import ./floor { stack }
+import ./levels { Level }
+import ./vector { Side }
+
+// How long an event's flash lasts.
+pub const flash_ticks = 100
+
+pub data Flash { event: Event, age: Int = 0 }
+
+pub type Ascent {
+  pub readonly level: Level,
+  pub readonly climb: Climb,
+  pub readonly exposure: Exposure = Exposure(),
+  pub readonly flashes: List<Flash> = [],
+  // Unlike the climb's own count of ticks, this runs on at the top.
+  pub readonly clock: Int = 0,
+  // The height that the camera is looking at, which trails the arc's.
+  pub readonly focus: F64 = 0.0,
+}
+
+pub fn Ascent.new(level: Level) -> Ascent { Ascent { level, climb: stack(level.floors()) } }
+
+pub fn Ascent.tick(edit self, blowing: Side?) -> List<Event> {
+  @clock += 1
+  for edit flash in @flashes { flash.age += 1 }
+  @flashes.retain(flash => flash.age < flash_ticks)
+  @focus += (@climb.spark.arc.height() - @focus) * 0.08
+  if @climb.is_finished() { return [] }
+
+  events = @climb.tick(blowing)
+  @exposure.record(@climb, events)
+  for event in events { @flashes.push(Flash { event }) }
+  events
+}
+
+// Whether the arc has reached the top, and the lightning there has died away.
+pub fn Ascent.is_over(self) -> Bool { @climb.is_finished() and @flashes.is_empty() }
