@@ -2,8 +2,25 @@
 
 @palette { color: #e8b45a }
 
+:root {
+  --font-sans: "Iowan Old Style", "Palatino Linotype", Palatino, Georgia, serif;
+  --font-heading: var(--font-sans);
+  --font-size: 1rem;
+  --brass: #e8b45a;
+  --faded: #aaa2c0;
+  --rim: #e8b45a38;
+  --panel: #110e1ee0;
+}
+
 body { margin: 0; background: #07060f }
 
-main { position: fixed; inset: 0; overflow: hidden }
+main { position: fixed; inset: 0; overflow: hidden; outline: none; color: #ece7f5 }
 
-#stage { position: absolute; inset: 0; width: 100%; height: 100%; touch-action: none }
+#stage { position: absolute; inset: 0; width: 100%; height: 100%; touch-action: none; user-select: none }
+
+.corner { position: absolute; inset: 0.75rem 1rem auto auto; display: flex; gap: 0.4rem }
+
+button:not(.primary, .plain) { border-color: var(--rim); background: var(--panel) }
+button:not(.primary, .plain):hover { border-color: var(--brass) }
+
+dialog { width: 20rem; border: 1px solid var(--rim); background: #15111f }

@@ -1,18 +1,70 @@
 // The Climbing Spark: lean an electric arc as it rises between two wandering wires.
+import icons { Icon }
+import widgets/dialog
+import widgets/shortcuts
 import ./controls
 import ./game
+import ./hud { Hud }
 import ./stage { Stage }
+import ./title { Title }
+
+type Command = pause | restart
+
+var listener = shortcuts.Listener()
+
+const commands: List<shortcuts.Command<Command>> = [
+  shortcuts.Command { id: Command.pause, label: "Pause or resume", keys: "p" },
+  shortcuts.Command { id: Command.restart, label: "Start over", keys: "r" },
+]
 
 view Page() {
   <main class="dark" on.keydown={press_key(event)} on.keyup={controls.release(:key(event.code))}>
     <Stage/>
-    <p id="charge">"{game.ascent.climb.charge}"</p>
+    match game.phase {
+      :title | :finished => <Title/>
+      :climbing | :paused => <Hud/>
+    }
+    <div class="corner">
+      if game.phase is :climbing | :paused {
+        <button class="icon" aria-label="Pause" on.click={game.pause()}>
+          <Icon name={icons.pause}/>
+        </button>
+      }
+    </div>
+    if game.phase == :paused { <PauseMenu/> }
   </main>
 }
 
+view PauseMenu() {
+  <dialog.Dialog aria-label="Paused" on.close={game.resume()} on.keydown={run_shortcut(event)}>
+    <div class="stack">
+      <h2>"Paused"</h2>
+      <button class="primary" autofocus on.click={game.resume()}>"Resume"</button>
+      <button on.click={game.start(game.ascent.level)}>"Start over"</button>
+      <button on.click={game.show_title()}>"Choose a tower"</button>
+      <shortcuts.Sheet commands={commands}/>
+    </div>
+  </dialog.Dialog>
+}
+
 fn press_key(event: KeyEvent) {
-  if event.ctrl or event.alt or event.meta { return }
-  side = controls.side_of_key(event.code) else return
-  event.prevent_default()
-  controls.press(:key(event.code), side)
+  run_shortcut(event)
+  if game.phase != :climbing or event.ctrl or event.alt or event.meta { return }
+  if controls.side_of_key(event.code) is some(side) {
+    event.prevent_default()
+    controls.press(:key(event.code), side)
+  } else if event.key == "Escape" and not event.repeat {
+    // Otherwise the same press would go on to close the dialog that it opens.
+    event.prevent_default()
+    game.pause()
+  }
+}
+
+fn run_shortcut(event: KeyEvent) {
+  if event.repeat { return }
+  command = @listener.press(event, commands) else return
+  match command {
+    :pause => if game.phase == :paused { game.resume() } else { game.pause() }
+    :restart => if game.phase is :climbing | :paused { game.start(game.ascent.level) }
+  }
 }

@@ -1,14 +1,104 @@
-import test_tabs { css, open_tab, wait }
+import test_tabs { css, role, wait }
+import ./playing { hold, length_percent, open_game, start, tally }
 
 with test_tabs
 
-test "holding the right arrow loops the first two fireflies" {
-  tab = open_tab("/")
-  tab.set_frame_rate(12)
-  wait(3s)
-  tab.key_down("right")
-  wait(1400ms)
-  tab.key_up("right")
+test "Enter starts the first tower from the bottom, whatever the title's arc has done" {
+  tab = open_game()
+  wait(6s)
+  tab.press("enter")
+  expect tab.texts(css("h1")) == ["I · The Cellar Coil"]
+  expect tally(tab) == ["0 kV", "0 of 12", "0"]
+
+  // The first gap is 40 wide, and the reach is 680.
+  expect length_percent(tab) == 5
+}
+
+test "blowing right loops the first two fireflies, and blowing left doesn't" {
+  (key, charge, caught) = each(("right", 30, 2), ("d", 30, 2), ("left", 0, 0))
+  tab = start(:cellar)
+  wait(3200ms)
+  hold(tab, key, 1400ms)
+  expect length_percent(tab) > 65
   wait(1s)
-  expect tab.texts(css("#charge")) == ["30"]
+  expect tally(tab) == ["{charge} kV", "{caught} of 12", "0"]
+}
+
+test "blowing for too long snaps the arc, which keeps its fireflies and is struck again" {
+  tab = start(:cellar)
+  wait(3200ms)
+  hold(tab, "right", 2400ms)
+  expect tab.texts(role(:status)) == ["Snap! Back to the last narrow gap."]
+  expect tally(tab) == ["30 kV", "2 of 12", "1"] and length_percent(tab) == 0
+  wait(1s)
+  expect tab.has_text(role(:status), "Blow right")
+  expect 5 <= length_percent(tab) < 15
+}
+
+test "the latest key wins, and letting it go returns to the one that's still held" {
+  tab = start(:cellar)
+  tab.key_down("left")
+  tab.key_down("right")
+  tab.key_repeat("left")
+  expect tab.texts(css(".blowing")) == ["→"]
+  tab.key_up("right")
+  expect tab.texts(css(".blowing")) == ["←"]
+  tab.key_up("left")
+  expect tab.count(css(".blowing")) == 0
+}
+
+test "a pointer blows toward its side only while it's down, and can slide across" {
+  tab = start(:cellar)
+  tab.point_at(css("#stage"), 400.0, 200.0)
+  expect tab.count(css(".blowing")) == 0
+  tab.pointer_down()
+  expect tab.texts(css(".blowing")) == ["→"]
+  tab.point_at(css("#stage"), 300.0, 200.0)
+  expect tab.texts(css(".blowing")) == ["←"]
+  tab.pointer_up()
+  expect tab.count(css(".blowing")) == 0
+}
+
+test "two fingers take turns, and a touch that's interrupted stops blowing" {
+  tab = start(:cellar)
+  tab.finger_down(css("#stage"), 100.0, 300.0)
+  tab.finger_down(css("#stage"), 500.0, 300.0, finger: 2)
+  expect tab.texts(css(".blowing")) == ["→"]
+  tab.finger_up(finger: 2)
+  expect tab.texts(css(".blowing")) == ["←"]
+  tab.cancel_touch()
+  expect tab.count(css(".blowing")) == 0
+}
+
+test "a pause stops the arc, and lets go of the keys" {
+  key = each("p", "escape")
+  tab = start(:cellar)
+  tab.key_down("right")
+  wait(500ms)
+  tab.press(key)
+  paused_at = length_percent(tab)
+  wait(3s)
+  expect tab.is_visible("Resume") and length_percent(tab) == paused_at
+  tab.press(key)
+  wait(500ms)
+  expect not tab.is_visible("Resume") and length_percent(tab) != paused_at
+  expect tab.count(css(".blowing")) == 0
+}
+
+test "leaving the tab pauses the climb" {
+  tab = start(:cellar)
+  tab.hide()
+  tab.show()
+  expect tab.is_visible("Resume")
+}
+
+test "the pause menu starts the same tower over, or goes back to the title" {
+  tab = start(:stair)
+  wait(2s)
+  tab.click("Pause")
+  tab.click(role(:button, "Start over"))
+  expect tab.texts(css("h1")) == ["II · The Forked Stair"] and length_percent(tab) == 5
+  tab.click("Pause")
+  tab.click("Choose a tower")
+  expect tab.count(css(".tower")) == 5
 }

@@ -29,10 +29,4 @@ pub fn slide(control: Control, side: Side) {
 
 pub fn release(control: Control) { @holds.retain(hold => hold.control != control) }
 
-// A key that's let go in another window is never reported.
-task release_all {
-  loop {
-    await Window.wait_for(["blur"])
-    @holds = []
-  }
-}
+pub fn release_all() { @holds = [] }

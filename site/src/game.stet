@@ -3,13 +3,52 @@ import ./controls
 import ./rules/ascent { Ascent }
 import ./rules/fixtures { tick_seconds }
 import ./rules/levels { Level }
+import ./rules/routes { route_breath }
 
 // A frame that takes longer than this slows the game down, so that it can't run on unseen.
 const longest_frame = 0.1
 
+// Behind the title, the towers climb themselves.
+pub type Phase = title | climbing | paused | finished
+
+pub var phase = Phase.title
 pub var ascent = Ascent(Level.cellar)
 
+pub fn start(level: Level) {
+  @ascent = Ascent(level)
+  enter(:climbing)
+}
+
+pub fn show_title() {
+  @ascent = Ascent(Level.cellar)
+  enter(:title)
+}
+
+pub fn pause() {
+  if @phase == :climbing { enter(:paused) }
+}
+
+pub fn resume() {
+  if @phase == :paused { enter(:climbing) }
+}
+
+// A key that's let go in a dialog or in another window is never reported, so none stays held.
+fn enter(next: Phase) {
+  controls.release_all()
+  @phase = next
+}
+
+task pause_when_left {
+  loop {
+    await Window.wait_for(["blur", "visibilitychange"])
+    pause()
+  }
+}
+
 task run_clock {
+  run while @phase is :title | :climbing
+  restart on @phase
+
   var last_frame = await Window.next_frame(), owed = 0.0
   loop {
     now = await Window.next_frame()
@@ -18,10 +57,18 @@ task run_clock {
 
     // Rounding to the nearest tick gives an ordinary screen exactly one for each frame.
     while owed >= tick_seconds / 2.0 {
-      tick()
+      if @phase == :title { demonstrate() } else if @phase == :climbing { play() }
       owed -= tick_seconds
     }
   }
 }
 
-fn tick() { _ = @ascent.tick(controls.blowing) }
+fn demonstrate() {
+  _ = @ascent.tick(route_breath(@ascent.level, @ascent.climb.ticks))
+  if @ascent.is_over() { @ascent = Ascent(@ascent.level.next() else Level.cellar) }
+}
+
+fn play() {
+  _ = @ascent.tick(controls.blowing)
+  if @ascent.is_over() { enter(:finished) }
+}

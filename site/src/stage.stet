@@ -4,7 +4,7 @@ import ./controls
 import ./draw/camera { Camera }
 import ./draw/scene { draw_scene }
 import ./game
-import ./rules/vector { Side }
+import ./rules/vector { Side, Vector }
 
 // Past this many pixels, a sharper picture isn't worth the slower frames.
 const most_pixels = 3_000_000.0
@@ -32,14 +32,15 @@ fn animate(canvas: HTMLCanvasElement) {
   loop {
     _ = await Window.next_frame()
     fit_to_window(canvas)
-    camera = Camera {
-      width: F64(canvas.width),
-      height: F64(canvas.height),
-      focus: game.ascent.focus,
-    }
-
+    camera = Camera.following(canvas, game.ascent.focus, anchor(canvas.width > canvas.height))
     draw_scene(pen, camera, game.ascent, Window.matches_media("(prefers-reduced-motion: reduce)"))
   }
+}
+
+// On the title screen, the arc moves out from behind the words.
+fn anchor(is_wide: Bool) -> Vector {
+  if game.phase != :title { return Vector(0.5, 0.3) }
+  if is_wide { Vector(0.67, 0.3) } else { Vector(0.5, 0.48) }
 }
 
 fn fit_to_window(canvas: HTMLCanvasElement) {

@@ -47,7 +47,7 @@ fn draw_winnings(pen: Pen, camera: Camera, prize: Catch, age: F64) {
   pixel = camera.pixel_of(prize.place + Vector(0.0, 14.0 + 70.0 * age))
   pen.save()
   pen.reset_transform()
-  pen.font = "bold {(26.0 * camera.scale()).to_fixed(0)}px Georgia, serif"
+  pen.font = "bold {(26.0 * camera.scale).to_fixed(0)}px Georgia, serif"
   pen.text_align = :center
   pen.fill_style = light(firefly_hue, 1.0 - age * age, lightness: 75)
   pen.fill_text("+{prize.charge()}", pixel.x, pixel.y)

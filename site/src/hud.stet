@@ -1,0 +1,60 @@
+// The figures and hints that show during a climb.
+import ./controls
+import ./game
+import ./rules/floor { hint_at }
+import ./rules/vector { Side }
+
+// From this share of its reach, the arc's gauge warns that it's about to snap.
+const danger_percent = 80
+
+live level = game.ascent.level
+live floors = @level.floors()
+live is_lit = game.ascent.climb.spark.is_lit()
+
+live percent = if @is_lit {
+  (100.0 * game.ascent.climb.spark.strain()).to_int_clamped(0, 100)
+} else {
+  0
+}
+
+live hint = if @is_lit {
+  hint_at(@floors, game.ascent.climb.spark.arc.height())
+} else {
+  "Snap! Back to the last narrow gap."
+}
+
+pub view Hud() {
+  <section class="hud">
+    <h1>"{@level.numeral} · {@level.title}"</h1>
+    <Tally/>
+    <div class="gauge" class.straining={@percent >= danger_percent}>
+      <span id="length-label">"Length"</span>
+      <div role="meter" aria-labelledby="length-label" aria-valuenow={@percent}>
+        <div style.width="{100 - @percent}%"></div>
+      </div>
+    </div>
+  </section>
+  <footer>
+    <Bellows side={:left}/>
+    <p role="status" class.showing={not @hint.is_empty()}>{@hint}</p>
+    <Bellows side={:right}/>
+  </footer>
+}
+
+pub view Tally() {
+  <dl class="tally">
+    <div><dt>"Charge"</dt><dd>"{game.ascent.climb.charge} kV"</dd></div>
+    <div>
+      <dt>"Fireflies"</dt>
+      <dd>"{game.ascent.climb.caught_count()} of {game.ascent.climb.fireflies.size}"</dd>
+    </div>
+    <div><dt>"Snaps"</dt><dd>"{game.ascent.climb.snaps}"</dd></div>
+  </dl>
+}
+
+// This only shows where to press. The press itself goes through to the canvas.
+view Bellows(side: Side) {
+  <span class="bellows" class.blowing={controls.blowing == side} aria-hidden="true">
+    if side == :left { "←" } else { "→" }
+  </span>
+}

@@ -1,0 +1,31 @@
+// Steps that the page's tests share.
+import test_tabs { BrowserTab, css, open_blank_tab, wait }
+import ./rules/levels { Level }
+
+// Drawing is most of a test's time, so the window is small, and each frame is five ticks.
+pub fn open_game() -> BrowserTab {
+  tab = open_blank_tab()
+  tab.resize(640, 385)
+  tab.set_frame_rate(12)
+  tab.visit("/")
+  tab
+}
+
+pub fn start(level: Level) -> BrowserTab {
+  tab = open_game()
+  tab.click(css("#tower-{level.name}"))
+  tab
+}
+
+pub fn hold(tab: BrowserTab, key: Str, time: Duration) {
+  tab.key_down(key)
+  wait(time)
+  tab.key_up(key)
+}
+
+// The charge, the fireflies and the snaps.
+pub fn tally(tab: BrowserTab) -> List<Text> { tab.texts(css(".tally dd")) }
+
+pub fn length_percent(tab: BrowserTab) -> Int {
+  tab.attribute(css("[role=meter]"), "aria-valuenow")?.to_int() else panic("there's no gauge")
+}
