@@ -20,7 +20,7 @@ main { position: fixed; inset: 0; overflow: hidden; outline: none; color: #ece7f
 
 .corner { position: absolute; inset: 0.75rem 1rem auto auto; display: flex; gap: 0.4rem }
 
-button:not(.primary, .plain) { border-color: var(--rim); background: var(--panel) }
+button:not(.primary, .plain) { border: 1px solid var(--rim); background: var(--panel) }
 button:not(.primary, .plain):hover { border-color: var(--brass) }
 
 dialog { width: 20rem; border: 1px solid var(--rim); background: #15111f }

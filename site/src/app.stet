@@ -3,8 +3,10 @@ import icons { Icon }
 import widgets/dialog
 import widgets/shortcuts
 import ./controls
+import ./darkroom { Darkroom }
 import ./game
 import ./hud { Hud }
+import ./plate { Plate }
 import ./stage { Stage }
 import ./title { Title }
 
@@ -19,10 +21,14 @@ const commands: List<shortcuts.Command<Command>> = [
 
 view Page() {
   <main class="dark" on.keydown={press_key(event)} on.keyup={controls.release(:key(event.code))}>
-    <Stage/>
+    if game.phase != :finished { <Stage/> }
     match game.phase {
-      :title | :finished => <Title/>
-      :climbing | :paused => <Hud/>
+      :title => <Title/>
+      :climbing | :paused => {
+        <Hud/>
+        <Plate/>
+      }
+      :finished => <Darkroom/>
     }
     <div class="corner">
       if game.phase is :climbing | :paused {

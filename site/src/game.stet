@@ -13,8 +13,10 @@ pub type Phase = title | climbing | paused | finished
 
 pub var phase = Phase.title
 pub var ascent = Ascent(Level.cellar)
+pub var climbs_started = 0
 
 pub fn start(level: Level) {
+  @climbs_started += 1
   @ascent = Ascent(level)
   enter(:climbing)
 }

@@ -1,6 +1,7 @@
 // Steps that the page's tests share.
-import test_tabs { BrowserTab, css, open_blank_tab, wait }
+import test_tabs { BrowserTab, becomes_true, css, open_blank_tab, wait }
 import ./rules/levels { Level }
+import ./rules/routes { route }
 
 // Drawing is most of a test's time, so the window is small, and each frame is five ticks.
 pub fn open_game() -> BrowserTab {
@@ -28,4 +29,19 @@ pub fn tally(tab: BrowserTab) -> List<Text> { tab.texts(css(".tally dd")) }
 
 pub fn length_percent(tab: BrowserTab) -> Int {
   tab.attribute(css("[role=meter]"), "aria-valuenow")?.to_int() else panic("there's no gauge")
+}
+
+// Plays a tower's flawless route on the arrow keys, and waits for its picture.
+pub fn follow_route(tab: BrowserTab, level: Level) {
+  for beat, letter in route(level).bytes {
+    // Three beats make exactly a second.
+    time = if beat % 3 == 0 { 334ms } else { 333ms }
+    match letter {
+      'L' => hold(tab, "left", time)
+      'R' => hold(tab, "right", time)
+      else => wait(time)
+    }
+  }
+
+  expect becomes_true(30s, () => tab.is_visible("Save picture"))
 }

@@ -45,6 +45,10 @@ pub fn Climb.is_finished(self) -> Bool {
 
 pub fn Climb.caught_count(self) -> Int { @fireflies.count(firefly => firefly.is_caught()) }
 
+pub fn Climb.summary(self) -> Text {
+  "{@charge} kV, {@caught_count()} of {@fireflies.size} fireflies, {@snaps.with_noun("snap", "snaps")}"
+}
+
 pub fn Climb.tick(edit self, blowing: Side?) -> List<Event> {
   var events = List<Event>()
   if @is_finished() { return events }

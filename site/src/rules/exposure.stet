@@ -19,6 +19,7 @@ pub type Exposure {
   // The tries that ended in a snap, which show faintly.
   pub readonly ghosts: List<Trace> = [],
   pub readonly catches: List<Catch> = [],
+  pub readonly restarts: Int = 0,
 }
   claim @ghosts.size <= most_ghosts
 
@@ -43,6 +44,7 @@ pub fn Exposure.record(edit self, climb: Climb, events: [Event]) {
 }
 
 fn Exposure.abandon_above(edit self, height: F64) {
+  @restarts += 1
   ghosts = @ghosts + @traces.filter(trace => trace.height() >= height)
   @ghosts = ghosts[max(ghosts.size - most_ghosts, 0)..]
   @traces.retain(trace => trace.height() < height)

@@ -1,0 +1,57 @@
+import test_tabs { BrowserTab, TestColor, becomes_true, css, wait }
+import ./playing { follow_route, start, tally }
+
+with test_tabs
+
+// The color at a place in the first tower. Its print is 2312 wide, with three panels that are each
+// 720 by 1050, and the lowest begins 160 below the first gap.
+fn printed_at(tab: BrowserTab, x: F64, height: F64) -> TestColor {
+  panel = ((height + 160.0) / 1050.0).floor()
+  scale = tab.bounding_box(css("#print")).width / 2312.0
+  across = 56.0 + 740.0 * panel + 360.0 + x
+  down = 56.0 + 1050.0 * (panel + 1.0) - (height + 160.0)
+  tab.color_at(css("#print"), across * scale, down * scale)
+}
+
+test "a whole climb develops into a picture of where the arc went, which can be saved" {
+  set_time_limit(5m)
+  tab = start(:cellar)
+  follow_route(tab, :cellar)
+  expect tab.texts(css("h1")) == ["You have climbed The Cellar Coil"]
+
+  // There are four chains of two workers at 30 each, a chain of three at 60, and a queen at 50.
+  expect tally(tab) == ["230 kV", "12 of 12", "0"]
+  expect tab.name_of(css("#print")).ends_with("230 kV, 12 of 12 fireflies, 0 snaps")
+
+  // Every panel is lit between the wires. The first loop went to the right, and left a gold star.
+  for height in [100.0, 1500.0, 2800.0] { expect printed_at(tab, 0.0, height).b > 50 }
+  expect printed_at(tab, -130.0, 400.0) == TestColor { r: 7, g: 6, b: 15, a: 255 }
+  expect printed_at(tab, 130.0, 400.0).r > 180 and printed_at(tab, 130.0, 400.0).g > 150
+
+  tab.click("Save picture")
+
+  // The browser encodes the picture in real time, which one long simulated wait would skip.
+  while tab.downloads().is_empty() { wait(10ms) }
+  expect tab.downloads().size == 1
+  expect tab.downloads()[0].name == "climbing-spark-cellar.png"
+  expect tab.downloads()[0].body[1..4] == "PNG".bytes
+
+  tab.click("Next tower")
+  expect tab.texts(css("h1")) == ["II · The Forked Stair"]
+  expect tally(tab) == ["0 kV", "0 of 9", "0"]
+}
+
+// The blue of the first tower's plate, which shows the heights from -160 to 2990.
+fn plate_blue(tab: BrowserTab, height: F64) -> Int {
+  box = tab.bounding_box(css("#plate"))
+  tab.color_at(css("#plate"), box.width / 2.0, box.height * (2990.0 - height) / 3150.0).b
+}
+
+test "the plate is exposed as far as the arc has climbed, and starting over clears it" {
+  tab = start(:cellar)
+  wait(3s)
+  expect plate_blue(tab, 160.0) > 50 and plate_blue(tab, 400.0) == 15
+  tab.press("r")
+  wait(250ms)
+  expect plate_blue(tab, 160.0) == 15
+}
