@@ -20,6 +20,10 @@ canvas { display: block; max-width: 100%; max-height: 100% }
 h1 { font: 400 1.9rem/1.15 var(--font-heading) }
 h1 small { display: block; font-size: 1rem; font-style: italic; color: var(--brass) }
 
+ul { display: grid; gap: 0.35rem; margin: 0; padding: 0 }
+li { display: flex; align-items: center; gap: 0.6rem; margin: 0 }
+.missed { color: #8d86a3; text-decoration: line-through }
+
 .choices { display: grid; gap: 0.5rem }
 
 @keyframes appear { from { opacity: 0 } }

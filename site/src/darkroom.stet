@@ -4,6 +4,8 @@ import extra/zoomable { Zoomable }
 import ./draw/print { draw_print }
 import ./game
 import ./hud { Tally }
+import ./rules/honors { Seal, earned_by }
+import ./seals { SealMark }
 
 pub view Darkroom() {
   var has_save_failed = false
@@ -23,6 +25,7 @@ pub view Darkroom() {
     <div class="report stack">
       <h1><small>"You have climbed"</small> " {@level.title}"</h1>
       <Tally/>
+      <SealList/>
       <div class="choices">
         if @level.next() is some(next) {
           <button class="primary" autofocus on.click={game.start(next)}>"Next tower"</button>
@@ -38,6 +41,19 @@ pub view Darkroom() {
       }
     </div>
   </section>
+}
+
+view SealList() {
+  live earned = earned_by(game.ascent.climb).seals
+
+  <ul>
+    for seal in Seal.all {
+      <li class.missed={not @earned.has(seal)}>
+        <SealMark seal={seal} is_earned={@earned.has(seal)}/>
+        <span aria-hidden="true">{seal.title}</span>
+      </li>
+    }
+  </ul>
 }
 
 fn save_print() -> Bool {

@@ -1,7 +1,9 @@
 // The game that's on the screen, and the clock that drives it.
 import ./controls
+import ./notebook
 import ./rules/ascent { Ascent }
 import ./rules/fixtures { tick_seconds }
+import ./rules/honors { earned_by }
 import ./rules/levels { Level }
 import ./rules/routes { route_breath }
 
@@ -71,6 +73,7 @@ fn demonstrate() {
 }
 
 fn play() {
-  _ = @ascent.tick(controls.blowing)
+  events = @ascent.tick(controls.blowing)
+  if events.has(:finished) { notebook.note(@ascent.level, earned_by(@ascent.climb)) }
   if @ascent.is_over() { enter(:finished) }
 }

@@ -16,7 +16,13 @@ const plate_height = 1000.0
 pub view Plate() {
   live attempt = "{game.climbs_started} {game.ascent.exposure.restarts}"
 
-  <canvas id="plate" key={@attempt} role="img" aria-label="The picture so far" on.mount={await expose(element)}></canvas>
+  <canvas
+    id="plate"
+    key={@attempt}
+    role="img"
+    aria-label="The picture so far"
+    on.mount={await expose(element)}
+  ></canvas>
 }
 
 fn expose(canvas: HTMLCanvasElement) {

@@ -44,6 +44,8 @@ nav { display: grid; gap: 0.5rem }
 .name strong { font-size: 1.1rem; font-weight: 400 }
 .name small { color: var(--faded) }
 
+.seals { display: flex; gap: 0.25rem }
+
 @media (orientation: portrait) {
   .title {
     align-content: space-between;

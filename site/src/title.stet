@@ -1,6 +1,9 @@
 // The first screen, where a tower is chosen.
 import ./game
+import ./notebook
+import ./rules/honors { Seal }
 import ./rules/levels { Level }
+import ./seals { SealMark }
 
 pub view Title() {
   <section class="title">
@@ -21,6 +24,8 @@ pub view Title() {
 }
 
 view TowerButton(level: Level) {
+  live best = notebook.best(level)
+
   <button
     class="plain tower"
     id="tower-{level.name}"
@@ -28,6 +33,16 @@ view TowerButton(level: Level) {
     on.click={game.start(level)}
   >
     <span class="numeral">{level.numeral}</span>
-    <span class="name"><strong>{level.title}</strong><small>{level.subject}</small></span>
+    <span class="name">
+      <strong>{level.title}</strong>
+      <small>
+        if @best.seals.is_empty() { {level.subject} } else { "Best: {@best.charge} kV" }
+      </small>
+    </span>
+    <span class="seals">
+      for seal in Seal.all {
+        <SealMark seal={seal} is_earned={@best.seals.has(seal)}/>
+      }
+    </span>
   </button>
 }

@@ -1,5 +1,5 @@
-// The finished photograph. A tower is too tall for one sheet, so it's cut into panels, which are read
-// from the bottom left to the top right.
+// The finished photograph. A tower is too tall for one sheet, so it's cut into panels, which are
+// read from the bottom left to the top right.
 import browser
 import ../rules/ascent { Ascent }
 import ../rules/tower { half_width }
@@ -42,7 +42,11 @@ pub fn draw_print(canvas: HTMLCanvasElement, ascent: Ascent) {
     pen.clip()
     pen.fill_style = "#07060f"
     pen.fill()
-    draw_panel(pen, Camera { width, height, focus: ground + F64(panel) * panel_height, anchor, scale: 1.0 }, ascent)
+    draw_panel(
+      pen,
+      Camera { width, height, focus: ground + F64(panel) * panel_height, anchor, scale: 1.0 },
+      ascent,
+    )
     pen.restore()
   }
 
@@ -71,7 +75,11 @@ fn draw_panel(pen: Pen, camera: Camera, ascent: Ascent) {
 fn draw_caption(pen: Pen, width: F64, baseline: F64, ascent: Ascent) {
   pen.fill_style = "#3a2f2a"
   pen.font = "italic 46px Georgia, serif"
-  pen.fill_text("The Climbing Spark, plate {ascent.level.numeral}. {ascent.level.title}", margin, baseline)
+  pen.fill_text(
+    "The Climbing Spark, plate {ascent.level.numeral}. {ascent.level.title}",
+    margin,
+    baseline,
+  )
   pen.text_align = :right
   pen.fill_text(ascent.climb.summary(), width - margin, baseline)
 }
