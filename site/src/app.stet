@@ -7,16 +7,18 @@ import ./darkroom { Darkroom }
 import ./game
 import ./hud { Hud }
 import ./plate { Plate }
+import ./sound
 import ./stage { Stage }
 import ./title { Title }
 
-type Command = pause | restart
+type Command = pause | restart | mute
 
 var listener = shortcuts.Listener()
 
 const commands: List<shortcuts.Command<Command>> = [
   shortcuts.Command { id: Command.pause, label: "Pause or resume", keys: "p" },
   shortcuts.Command { id: Command.restart, label: "Start over", keys: "r" },
+  shortcuts.Command { id: Command.mute, label: "Sound on or off", keys: "m" },
 ]
 
 view Page() {
@@ -31,6 +33,14 @@ view Page() {
       :finished => <Darkroom/>
     }
     <div class="corner">
+      <button
+        class="icon"
+        aria-label="Mute"
+        aria-pressed={sound.is_muted}
+        on.click={sound.toggle()}
+      >
+        if sound.is_muted { <Icon name={icons.volume_x}/> } else { <Icon name={icons.volume_2}/> }
+      </button>
       if game.phase is :climbing | :paused {
         <button class="icon" aria-label="Pause" on.click={game.pause()}>
           <Icon name={icons.pause}/>
@@ -71,6 +81,7 @@ fn run_shortcut(event: KeyEvent) {
   command = @listener.press(event, commands) else return
   match command {
     :pause => if game.phase == :paused { game.resume() } else { game.pause() }
+    :mute => sound.toggle()
     :restart => if game.phase is :climbing | :paused { game.start(game.ascent.level) }
   }
 }

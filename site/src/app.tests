@@ -102,3 +102,12 @@ test "the pause menu starts the same tower over, or goes back to the title" {
   tab.click("Choose a tower")
   expect tab.count(css(".tower")) == 5
 }
+
+test "the sound is muted by its button or by M, and stays so after a reload" {
+  tab = start(:cellar)
+  tab.click("Mute")
+  tab.reload()
+  expect tab.attribute("Mute", "aria-pressed") == "true"
+  tab.press("m")
+  expect tab.attribute("Mute", "aria-pressed") == "false"
+}

@@ -6,6 +6,7 @@ import ./rules/fixtures { tick_seconds }
 import ./rules/honors { earned_by }
 import ./rules/levels { Level }
 import ./rules/routes { route_breath }
+import ./sound
 
 // A frame that takes longer than this slows the game down, so that it can't run on unseen.
 const longest_frame = 0.1
@@ -18,6 +19,7 @@ pub var ascent = Ascent(Level.cellar)
 pub var climbs_started = 0
 
 pub fn start(level: Level) {
+  sound.wake()
   @climbs_started += 1
   @ascent = Ascent(level)
   enter(:climbing)
@@ -36,9 +38,10 @@ pub fn resume() {
   if @phase == :paused { enter(:climbing) }
 }
 
-// A key that's let go in a dialog or in another window is never reported, so none stays held.
 fn enter(next: Phase) {
+  // A key that's let go in a dialog or in another window is never reported, so none stays held.
   controls.release_all()
+  sound.hush()
   @phase = next
 }
 
@@ -74,6 +77,8 @@ fn demonstrate() {
 
 fn play() {
   events = @ascent.tick(controls.blowing)
+  for event in events { sound.announce(event) }
+  sound.hum(@ascent.climb.spark)
   if events.has(:finished) { notebook.note(@ascent.level, earned_by(@ascent.climb)) }
   if @ascent.is_over() { enter(:finished) }
 }
