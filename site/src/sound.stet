@@ -44,7 +44,9 @@ pub fn hum(spark: Spark) {
 }
 
 pub fn hush() {
-  if @rig is some(rig) { rig.volume.gain.set_target_at_time(0.0, rig.context.current_time, 0.02) }
+  if @rig is some(rig) {
+    rig.volume.gain.set_target_at_time(0.0, rig.context.current_time, 0.02)
+  }
 }
 
 pub fn announce(event: Event) {

@@ -5,7 +5,7 @@ import ./vector { Vector }
 
 pub table Kind | charge: Int | ticks_to_catch: Int {
   worker       | 10          | 12
-  queen        | 50          | 42
+  queen        | 50          | 34
 }
 
 // How much of a full turn counts as a loop. An arch that merely floats past gets to about 0.6.

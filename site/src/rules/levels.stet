@@ -23,7 +23,7 @@ pub fn Level.floors(self) -> List<Floor> {
       throat.mirrored()
         .hinted("A green glimmer is a shortcut through warm air. The arc is about to take it."),
       throne.mirrored()
-        .hinted("A queen has to be held for longer. Puff gently to keep the loop round her."),
+        .hinted("A queen has to be held for longer, so start your loop well below her."),
     ]
     :stair => [
       detour.hinted(

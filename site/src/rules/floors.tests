@@ -1,0 +1,54 @@
+// The hints' advice has to work, with the loose timing of a person who has just read it.
+import ./climb { Climb }
+import ./floor { stack }
+
+// One try at a floor, blowing right at the ticks that are picked.
+fn try_floor(floor: Floor, is_blowing: fn(Int) -> Bool) -> Climb {
+  var climb = stack([floor])
+  while climb.snaps == 0 and not climb.is_finished() {
+    _ = climb.tick(if is_blowing(climb.ticks) { Side.right } else { none })
+  }
+
+  climb
+}
+
+fn puff(floor: Floor, start: Int, ticks: Int) -> Climb {
+  try_floor(floor, tick => start <= tick < start + ticks)
+}
+
+test "the chasm, the gale and the post each snap an arc that's left alone" {
+  expect puff(each(chasm, gale, post), 0, 0).snaps == 1
+}
+
+test "leaning toward the inner branch crosses the chasm" {
+  expect puff(chasm, each(72, 108, 144), 70).is_finished()
+}
+
+test "blowing against the gale gets through it" {
+  expect puff(gale, each(120, 180, 228), 150).is_finished()
+}
+
+test "a sideways puff frees an arc that's snagged on the post" {
+  expect puff(post, each(240, 300, 360), 45).is_finished()
+}
+
+test "a puff is all that the breeze needs" {
+  expect puff(breeze, 0, 0).caught_count() == 0
+  climb = puff(breeze, each(156, 204, 252), 20)
+  expect climb.is_finished() and climb.caught_count() == 2
+}
+
+test "a loop that starts well below a queen holds her" {
+  climb = puff(throne, each(160, 190, 220), 100)
+  expect climb.is_finished() and climb.caught_count() == 1
+}
+
+test "a foot that takes the dead end jumps back, and the climb goes on" {
+  var climb = stack([dead_end]), was_stranded = false
+  while climb.snaps == 0 and not climb.is_finished() {
+    _ = climb.tick(if 110 <= climb.ticks < 160 { Side.right } else { none })
+    if climb.spark.tower.right.strands(climb.spark.arc.right) { was_stranded = true }
+  }
+
+  expect was_stranded and climb.is_finished()
+}
