@@ -1,5 +1,5 @@
 // The life of the arc: it climbs, jumps, snaps and is struck again. No other file can change a
-// Spark, and `tick` is the only function here that does, so its claims are the game's rules.
+// Spark, and `tick` is the only public function that does, so its claims are the game's rules.
 import ./air { Air }
 import ./arc { Arc, struck_at }
 import ./drift { drifted }
@@ -63,6 +63,15 @@ pub fn Spark.tick(edit self, breath: F64) -> Move {
       and identical(@arc, glimmer.shortcut.reroute(old @arc, @tower))
   }
 
+  // A shortcut that's still better when its warning is over is taken.
+  claim if (old @glimmer) is some(glimmer) and glimmer.ticks >= warning_ticks {
+    (result == :jumped) == (glimmer.shortcut.improve(old @arc, @tower, old @air) is not none)
+  }
+
+  // Short of a jump or a restart, the arc only drifts, and it stays still only in the dark.
+  claim if result is :climbed | :snapped { identical(@arc, drifted(old @arc, @tower, breath)) }
+  claim (result is :waited | :struck) == (old @dark_ticks > 0)
+
   // A glimmer's age counts just the ticks in a row for which that same shortcut has shown.
   claim if @glimmer is some(glimmer) {
     glimmer.ticks == 0
@@ -73,6 +82,7 @@ pub fn Spark.tick(edit self, breath: F64) -> Move {
 
   // A snap begins the darkness, which runs out a tick at a time, and ends with a new arc.
   claim if result == :snapped { @dark_ticks == relight_ticks }
+  claim if result is :climbed | :jumped { @is_lit() }
   claim if old @dark_ticks > 0 { @dark_ticks == old @dark_ticks - 1 }
   claim (result == :struck) == (old @dark_ticks == 1)
   claim if result == :waited { identical(@arc, old @arc) }
