@@ -24,3 +24,5 @@ button:not(.primary, .plain) { border: 1px solid var(--rim); background: var(--p
 button:not(.primary, .plain):hover { border-color: var(--brass) }
 
 dialog { width: 20rem; border: 1px solid var(--rim); background: #15111f }
+dialog .stack { --gap: 0.6rem }
+dialog button { width: 100% }

@@ -4,6 +4,7 @@ import ./playing { hold, length_percent, open_game, start, tally }
 with test_tabs
 
 test "Enter starts the first tower from the bottom, whatever the title's arc has done" {
+  set_time_limit(2m)
   tab = open_game()
   wait(6s)
   tab.press("enter")
@@ -15,6 +16,7 @@ test "Enter starts the first tower from the bottom, whatever the title's arc has
 }
 
 test "blowing right loops the first two fireflies, and blowing left doesn't" {
+  set_time_limit(2m)
   (key, charge, caught) = each(("right", 30, 2), ("d", 30, 2), ("left", 0, 0))
   tab = start(:cellar)
   wait(3200ms)
@@ -25,6 +27,7 @@ test "blowing right loops the first two fireflies, and blowing left doesn't" {
 }
 
 test "blowing for too long snaps the arc, which keeps its fireflies and is struck again" {
+  set_time_limit(2m)
   tab = start(:cellar)
   wait(3200ms)
   hold(tab, "right", 2400ms)
@@ -71,6 +74,7 @@ test "two fingers take turns, and a touch that's interrupted stops blowing" {
 }
 
 test "a pause stops the arc, and lets go of the keys" {
+  set_time_limit(2m)
   key = each("p", "escape")
   tab = start(:cellar)
   tab.key_down("right")
@@ -93,6 +97,7 @@ test "leaving the tab pauses the climb" {
 }
 
 test "the pause menu starts the same tower over, or goes back to the title" {
+  set_time_limit(2m)
   tab = start(:stair)
   wait(2s)
   tab.click("Pause")

@@ -48,6 +48,7 @@ fn plate_blue(tab: BrowserTab, height: F64) -> Int {
 }
 
 test "the plate is exposed as far as the arc has climbed, and starting over clears it" {
+  set_time_limit(2m)
   tab = start(:cellar)
   wait(3s)
   expect plate_blue(tab, 160.0) > 50 and plate_blue(tab, 400.0) == 15

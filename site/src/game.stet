@@ -17,6 +17,7 @@ pub type Phase = title | climbing | paused | finished
 pub var phase = Phase.title
 pub var ascent = Ascent(Level.cellar)
 pub var climbs_started = 0
+var seconds_owed = 0.0
 
 pub fn start(level: Level) {
   sound.wake()
@@ -52,21 +53,13 @@ task pause_when_left {
   }
 }
 
-task run_clock {
-  run while @phase is :title | :climbing
-  restart on @phase
-
-  var last_frame = await Window.next_frame(), owed = 0.0
-  loop {
-    now = await Window.next_frame()
-    owed += min((now - last_frame) / 1000.0, longest_frame)
-    last_frame = now
-
-    // Rounding to the nearest tick gives an ordinary screen exactly one for each frame.
-    while owed >= tick_seconds / 2.0 {
-      if @phase == :title { demonstrate() } else if @phase == :climbing { play() }
-      owed -= tick_seconds
-    }
+// Plays the ticks that fit in a frame. Rounding to the nearest tick gives an ordinary screen exactly
+// one for each.
+pub fn advance(seconds: F64) {
+  @seconds_owed += min(seconds, longest_frame)
+  while @seconds_owed >= tick_seconds / 2.0 {
+    if @phase == :title { demonstrate() } else if @phase == :climbing { play() }
+    @seconds_owed -= tick_seconds
   }
 }
 

@@ -29,8 +29,11 @@ fn side_of(event: PointerEvent) -> Side {
 
 fn animate(canvas: HTMLCanvasElement) {
   pen = canvas.get_context("2d", alpha: false) else return
+  var last_frame = await Window.next_frame()
   loop {
-    _ = await Window.next_frame()
+    now = await Window.next_frame()
+    game.advance((now - last_frame) / 1000.0)
+    last_frame = now
     fit_to_window(canvas)
     camera = Camera.following(canvas, game.ascent.focus, anchor(canvas.width > canvas.height))
     draw_scene(pen, camera, game.ascent, Window.matches_media("(prefers-reduced-motion: reduce)"))

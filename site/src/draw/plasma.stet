@@ -1,4 +1,4 @@
-// The arc itself, and the glimmer of a shortcut. These are light, so they're added to the picture.
+// The arc itself, and the glimmer of a shortcut.
 import browser
 import ../rules/path
 import ../rules/spark { Spark, warning_ticks }
@@ -46,11 +46,11 @@ pub fn draw_glimmer(pen: Pen, spark: Spark, seed: Int) {
   ripeness = min(F64(glimmer.ticks) / F64(warning_ticks), 1.0)
   span = glimmer.shortcut.line(spark.points(), spark.tower)
   outline(pen, [span.from, span.to])
-  stroke(pen, light(glimmer_hue, 0.1 + 0.15 * ripeness), 11.0)
-  stroke(pen, light(glimmer_hue, 0.2 + 0.6 * ripeness), 1.0 + 2.0 * ripeness)
-  for i, point in crackled(path.spread([span.from, span.to], 9), seed, 5.0) {
-    disc(pen, point, 1.0 + 2.0 * noise(seed, i), light(glimmer_hue, 0.9, lightness: 75))
+  stroke(pen, light(glimmer_hue, 0.1 + 0.1 * ripeness, lightness: 45), 28.0)
+  stroke(pen, light(glimmer_hue, 0.45 + 0.45 * ripeness, lightness: 45), 5.0 + 5.0 * ripeness)
+  for i, point in crackled(path.spread([span.from, span.to], 11), seed, 16.0) {
+    disc(pen, point, 1.2 + 2.2 * noise(seed, i), light(glimmer_hue, 1.0, lightness: 75))
   }
 
-  for end in [span.from, span.to] { glow(pen, end, 16.0 + 12.0 * ripeness, glimmer_hue, 0.8) }
+  for end in [span.from, span.to] { glow(pen, end, 24.0 + 16.0 * ripeness, glimmer_hue, 0.8) }
 }

@@ -27,9 +27,10 @@ pub fn draw_scene(pen: Pen, camera: Camera, ascent: Ascent, is_calm: Bool) {
   draw_fixtures(pen, camera, climb)
   draw_draft(pen, spark.arc.height() + 60.0, climb.breath, climb.ticks)
 
+  // Light adds up to white where it crosses a wire, so the glimmer is painted, to keep it green.
+  draw_glimmer(pen, spark, seed)
   pen.global_composite_operation = :lighter
   draw_warm_trail(pen, ascent.exposure, ascent.clock)
-  draw_glimmer(pen, spark, seed)
   draw_arc(pen, spark, seed)
   for flash in ascent.flashes { draw_flash(pen, camera, flash, spark, seed) }
 }
