@@ -53,8 +53,8 @@ task pause_when_left {
   }
 }
 
-// Plays the ticks that fit in a frame. Rounding to the nearest tick gives an ordinary screen exactly
-// one for each.
+// Plays the ticks that fit in a frame. Rounding to the nearest tick gives an ordinary screen
+// exactly one for each.
 pub fn advance(seconds: F64) {
   @seconds_owed += min(seconds, longest_frame)
   while @seconds_owed >= tick_seconds / 2.0 {

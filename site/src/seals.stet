@@ -5,7 +5,7 @@ import ./rules/honors { Seal }
 pub view SealMark(seal: Seal, is_earned: Bool) {
   live label = "{seal.title}: {if is_earned { "yes" } else { "no" }}"
 
-  <span class="seal" class.earned={is_earned} role="img" aria-label={@label} title={@label}>
+  <span class="seal" class.earned={is_earned} role="img" aria-label={@label}>
     match seal {
       :summit => <Icon name={icons.flag}/>
       :swarm => <Icon name={icons.sparkles}/>
