@@ -51,7 +51,7 @@ nav { display: grid; gap: 0.5rem }
     align-content: space-between;
     width: 100%;
     padding: 1.25rem;
-    background: linear-gradient(#07060ff2 22%, transparent 36% 58%, #07060ff2 75%);
+    background: linear-gradient(#07060ff2 12rem, transparent 17rem calc(100% - 21rem), #07060f calc(100% - 17rem));
   }
 
   h1 { font-size: 2.5rem }
