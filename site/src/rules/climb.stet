@@ -50,6 +50,12 @@ pub fn Climb.summary(self) -> Text {
 }
 
 pub fn Climb.tick(edit self, blowing: Side?) -> List<Event> {
+  // Not even a snap sets a caught firefly free.
+  claim @fireflies.size == old @fireflies.size
+  claim every i, before in old @fireflies {
+    if before.is_caught() { @fireflies[i].is_caught() }
+  }
+
   var events = List<Event>()
   if @is_finished() { return events }
   @ticks += 1

@@ -33,6 +33,10 @@ fn End.place(self, points: [Vector], trunk: Wire) -> Vector {
 // Every jump goes through here, so the search below is free to suggest anything.
 pub fn Shortcut.improve(self, arc: Arc, tower: Tower, air: Air) -> Arc? {
   require arc.stands_in(tower)
+  claim (result is not none)
+    == (@reroute(arc, tower).stands_in(tower)
+      and is_clear(@line(arc.points(tower), tower), tower.baffles)
+      and air.resistance(@reroute(arc, tower).points(tower)) < air.resistance(arc.points(tower)))
   claim if result is some(better) { identical(better, @reroute(arc, tower)) }
   claim if result is some(better) {
     better.stands_in(tower)
