@@ -33,6 +33,7 @@ pub fn Arc.points(self, tower: Tower) -> List<Vector> {
   claim result.size == @beads.size + 2
   claim identical(result[0], tower.left.place_of(@left))
   claim identical(result[result.size - 1], tower.right.place_of(@right))
+  claim result[0].y == @left.height and result[result.size - 1].y == @right.height
 
   var points: List<Vector> = [tower.left.place_of(@left)]
   points.extend(@beads)

@@ -40,6 +40,11 @@ pub fn Climb.new(tower: Tower, fireflies: [Firefly]) -> Climb {
 }
 
 pub fn Climb.is_finished(self) -> Bool {
+  // It takes both feet to finish a tower, and an arc that snaps as it arrives hasn't.
+  spec top = min(@spark.tower.left.trunk.top(), @spark.tower.right.trunk.top())
+  claim result
+    == (@spark.arc.left.height >= top and @spark.arc.right.height >= top and @spark.dark_ticks <= 0)
+
   @spark.arc.height() >= @spark.tower.top() and @spark.is_lit()
 }
 

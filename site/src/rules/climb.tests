@@ -51,3 +51,16 @@ test "nothing more happens at the top" {
   expect blow(edit climb, :left, 200) == []
   expect climb.ticks == ticks and climb.spark.points() == points
 }
+
+test "the first foot at the top waits for the other" {
+  side = each(Side.left, Side.right)
+  var climb = climb_past([])
+  _ = blow(edit climb, none, 480)
+  while max(climb.spark.arc.left.height, climb.spark.arc.right.height) < 700.0 {
+    expect climb.tick(side) == []
+  }
+
+  expect not climb.is_finished()
+  expect blow(edit climb, none, 100) == [:finished]
+  expect climb.spark.arc.left.height == 700.0 and climb.spark.arc.right.height == 700.0
+}

@@ -96,6 +96,10 @@ pub fn Spark.tick(edit self, breath: F64) -> Move {
 
   // Progress is never lost, and never counted before both feet have made it.
   claim @highest == max(old @highest, @arc.height())
+  claim every gap: F64 {
+    (gap <= @highest)
+      == (gap <= old @highest or (gap <= @arc.left.height and gap <= @arc.right.height))
+  }
 
   // An arc that's too long can't go on, and one that isn't never snaps.
   claim if result is :climbed | :snapped {

@@ -1,4 +1,5 @@
 import ./samples { hourglasses, ladder }
+import ./wire { Foot }
 
 // Ticks until the arc makes this move, and returns how many ticks that took.
 fn run_until(edit spark: Spark, move: Move, breath: F64 = 0.0) -> Int {
@@ -47,4 +48,18 @@ test "a glimmer goes out with no jump if the arc is let go in time" {
   while spark.glimmer is none { expect spark.tick(1.0) == :climbed }
   for _ in 0..200 { expect spark.tick(0.0) == :climbed }
   expect spark.glimmer is none
+}
+
+test "a gap that only one foot has reached isn't passed, and the arc restarts below it" {
+  (left, right, restart) = each((640.0, 560.0, 300.0), (560.0, 640.0, 300.0), (640.0, 600.0, 600.0))
+  overstretched = Arc {
+    left: Foot { height: left },
+    right: Foot { height: right },
+    beads: List.filled(47, Vector(0.0, 1200.0)),
+  }
+
+  var spark = Spark { tower: hourglasses(), arc: overstretched, highest: min(left, right) }
+  expect spark.tick(0.0) == :snapped
+  _ = run_until(edit spark, :struck)
+  expect spark.arc.left.height == restart and spark.arc.right.height == restart
 }
