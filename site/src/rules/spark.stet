@@ -43,11 +43,19 @@ pub fn Spark.new(tower: Tower) -> Spark {
 }
 
 pub fn Spark.is_lit(self) -> Bool { @dark_ticks <= 0 }
-pub fn Spark.points(self) -> List<Vector> { @arc.points(@tower) }
+
+// This is the line that's measured, and drawn.
+pub fn Spark.points(self) -> List<Vector> {
+  claim identical(result[0], @tower.left.place_of(@arc.left))
+  claim identical(result[result.size - 1], @tower.right.place_of(@arc.right))
+
+  @arc.points(@tower)
+}
 
 // How much of its reach the arc is using. It snaps above 1.
 pub fn Spark.strain(self) -> F64 { path.length(@points()) / reach }
 
+// The claims spell out the times that README.md promises, so that a changed constant breaks them.
 pub fn Spark.tick(edit self, breath: F64) -> Move {
   claim identical(@tower, old @tower)
 
@@ -59,12 +67,12 @@ pub fn Spark.tick(edit self, breath: F64) -> Move {
   // That path is the shortcut that has been glimmering, and it has glimmered for the whole warning.
   claim if result == :jumped {
     (old @glimmer) is some(glimmer)
-      and glimmer.ticks >= warning_ticks
+      and glimmer.ticks >= 45
       and identical(@arc, glimmer.shortcut.reroute(old @arc, @tower))
   }
 
   // A shortcut that's still better when its warning is over is taken.
-  claim if (old @glimmer) is some(glimmer) and glimmer.ticks >= warning_ticks {
+  claim if (old @glimmer) is some(glimmer) and glimmer.ticks >= 45 {
     (result == :jumped) == (glimmer.shortcut.improve(old @arc, @tower, old @air) is not none)
   }
 
@@ -81,7 +89,7 @@ pub fn Spark.tick(edit self, breath: F64) -> Move {
   }
 
   // A snap begins the darkness, which runs out a tick at a time, and ends with a new arc.
-  claim if result == :snapped { @dark_ticks == relight_ticks }
+  claim if result == :snapped { @dark_ticks == 70 }
   claim if result is :climbed | :jumped { @is_lit() }
   claim if old @dark_ticks > 0 { @dark_ticks == old @dark_ticks - 1 }
   claim (result == :struck) == (old @dark_ticks == 1)

@@ -42,6 +42,17 @@ pub fn Tower.gaps(self) -> List<F64> {
   claim result.size > 0 and identical(result[0], 0.0)
   claim every gap in result { @left.trunk.spans(gap) and @right.trunk.spans(gap) }
 
+  // No wide place is listed, and no narrow one is missed.
+  claim every gap in result {
+    gap == 0.0 or (@is_narrow_gap(gap) and @width_at(gap) <= 56.0)
+  }
+
+  claim every bend in @left.trunk.points {
+    if bend.y > 0.0 and @is_narrow_gap(bend.y) {
+      any gap in result { identical(gap, bend.y) }
+    }
+  }
+
   var found: List<F64> = [0.0]
   for bend in @left.trunk.points {
     if bend.y > 0.0 and @is_narrow_gap(bend.y) { found.push(bend.y) }

@@ -32,12 +32,27 @@ fn grows_from(branch: Wire, trunk: Wire) -> Bool {
 }
 
 pub fn Electrode.holds(self, foot: Foot) -> Bool {
+  // Every claim that a foot is on a wire rests on this, so it's stated again by the wires' points.
+  claim result
+    == ((foot.branch is none and is_between_ends(foot.height, @trunk.points))
+      or any i, branch in @branches {
+        foot.branch == i and is_between_ends(foot.height, branch.wire.points)
+      })
+
   index = foot.branch else return @trunk.spans(foot.height)
   0 <= index < @branches.size and @branches[index].wire.spans(foot.height)
 }
 
+spec fn is_between_ends(height: F64, points: [Vector]) -> Bool {
+  points.first() is some(lowest)
+    and points.last() is some(highest)
+    and lowest.y <= height <= highest.y
+}
+
 pub fn Electrode.place_of(self, foot: Foot) -> Vector {
   require @holds(foot)
+  claim if foot.branch is none { identical(result, @trunk.at(foot.height)) }
+  claim if foot.branch is some(i) { identical(result, @branches[i].wire.at(foot.height)) }
 
   index = foot.branch else return @trunk.at(foot.height)
   @branches[index].wire.at(foot.height)
