@@ -16,6 +16,11 @@ pub data Catch { place: Vector, kind: Kind, chain: Int }
 
 pub fn Catch.charge(self) -> Int { @kind.charge * @chain }
 
+// What README.md says that a catch is worth.
+spec fn worth(prize: Catch) -> Int {
+  if prize.kind == :queen { 50 * prize.chain } else { 10 * prize.chain }
+}
+
 // Something for the page to show or play.
 pub type Event =
   | caught(Catch)
@@ -23,6 +28,10 @@ pub type Event =
   | snapped(List<Vector>)
   | struck
   | finished
+
+spec fn catches_in(events: [Event]) -> [Catch] {
+  events.flat_map(event => if event is :caught(prize) { [prize] } else { [] })
+}
 
 pub type Climb {
   pub readonly spark: Spark,
@@ -36,6 +45,8 @@ pub type Climb {
 }
 
 pub fn Climb.new(tower: Tower, fireflies: [Firefly]) -> Climb {
+  claim result.charge == 0 and result.chain == 0 and result.snaps == 0
+
   Climb { spark: Spark(tower), fireflies }
 }
 
@@ -61,6 +72,19 @@ pub fn Climb.tick(edit self, blowing: Side?) -> List<Event> {
     if before.is_caught() { @fireflies[i].is_caught() }
   }
 
+  // Each firefly that's caught is paid for once, and nothing else changes the charge.
+  spec catches = catches_in(result)
+  claim catches.size == @caught_count() - old @caught_count()
+  claim @charge == old @charge + catches.sum(worth)
+
+  claim @keeps_chain(old self, catches)
+  claim if old @is_finished() { identical(self, old self) } else { @ticks == old @ticks + 1 }
+
+  // Every snap is counted, and the top is announced just as it's reached.
+  claim @snaps
+    == old @snaps + (if old @spark.dark_ticks <= 0 and @spark.dark_ticks > 0 { 1 } else { 0 })
+  claim result.any(event => event is :finished) == (@is_finished() and not old @is_finished())
+
   var events = List<Event>()
   if @is_finished() { return events }
   @ticks += 1
@@ -76,7 +100,10 @@ pub fn Climb.tick(edit self, blowing: Side?) -> List<Event> {
     :climbed | :waited => {}
   }
 
-  for prize in @catch_fireflies() {
+  prizes = @catch_fireflies()
+  for i, prize in prizes {
+    invariant identical(catches_in(events), prizes[..i])
+
     @charge += prize.charge()
     events.push(:caught(prize))
   }
@@ -85,10 +112,28 @@ pub fn Climb.tick(edit self, blowing: Side?) -> List<Event> {
   events
 }
 
+// A chain goes on if its last catch was at most 60 ticks ago, and otherwise starts again from 1.
+spec fn Climb.keeps_chain(self, before: Climb, catches: [Catch]) -> Bool {
+  so_far = if @ticks - before.last_catch_tick <= 60 { before.chain } else { 0 }
+  if catches.is_empty() {
+    return @chain == before.chain and @last_catch_tick == before.last_catch_tick
+  }
+
+  (every i, prize in catches { prize.chain == so_far + i + 1 })
+    and @chain == so_far + catches.size
+    and @last_catch_tick == @ticks
+}
+
 fn Climb.catch_fireflies(edit self) -> List<Catch> {
+  claim result.size == @caught_count() - old @caught_count()
+  claim @keeps_chain(old self, result)
+
   points: List<Vector> = if @spark.is_lit() { @spark.points() } else { [] }
   var catches = List<Catch>()
   for edit firefly in @fireflies {
+    invariant catches.size == @fireflies.count(other => other.is_caught()) - old @caught_count()
+    invariant @keeps_chain(old self, catches)
+
     if not firefly.meet(points, @ticks) { continue }
     @chain = if @ticks - @last_catch_tick <= chain_ticks { @chain + 1 } else { 1 }
     @last_catch_tick = @ticks

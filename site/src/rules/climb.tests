@@ -64,3 +64,21 @@ test "the first foot at the top waits for the other" {
   expect blow(edit climb, none, 100) == [:finished]
   expect climb.spark.arc.left.height == 700.0 and climb.spark.arc.right.height == 700.0
 }
+
+// Slips a firefly that's all but caught into the middle of the arc's loop, and plays a tick.
+fn catch_at_once(edit climb: Climb, kind: Kind) {
+  points = climb.spark.points()
+  home = points[16].toward(points[32], 0.5)
+  climb.fireflies.push(Firefly { home, kind, held_ticks: kind.ticks_to_catch - 1 })
+  expect climb.tick(:right) is [:caught(_)]
+}
+
+test "a queen who's caught a second after a worker is worth double, but not a tick later" {
+  (ticks_apart, charge) = each((1, 110), (60, 110), (61, 60))
+  var climb = climb_past([])
+  _ = blow(edit climb, :right, 55)
+  catch_at_once(edit climb, :worker)
+  _ = blow(edit climb, :right, ticks_apart - 1)
+  catch_at_once(edit climb, :queen)
+  expect climb.charge == charge
+}
