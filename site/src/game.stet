@@ -3,7 +3,6 @@ import ./controls
 import ./notebook
 import ./rules/ascent { Ascent }
 import ./rules/fixtures { tick_seconds }
-import ./rules/honors { earned_by }
 import ./rules/levels { Level }
 import ./rules/routes { route_breath }
 import ./sound
@@ -72,6 +71,6 @@ fn play() {
   events = @ascent.tick(controls.blowing)
   for event in events { sound.announce(event) }
   sound.hum(@ascent.climb.spark)
-  if events.has(:finished) { notebook.note(@ascent.level, earned_by(@ascent.climb)) }
+  if events.has(:finished) { notebook.note(@ascent) }
   if @ascent.is_over() { enter(:finished) }
 }

@@ -1,16 +1,27 @@
 // The player's best for each tower, which the browser keeps.
 import json { Json }
 import storage
-import ./rules/honors { Honors }
+import ./rules/ascent { Ascent }
+import ./rules/honors { Honors, earned_by }
 import ./rules/levels { Level }
 
 data Notebook { best: Map<Text, Honors> = Map() }
 Notebook is Json
 
+fn Notebook.best_for(self, level: Level) -> Honors { @best.get(level.name) else Honors {} }
+
+// This takes the whole ascent, so that a caller can't pair a climb with some other tower.
+fn Notebook.add(edit self, ascent: Ascent) {
+  claim @best_for(ascent.level) == earned_by(ascent.climb).joined(old @best_for(ascent.level))
+  claim every other: Level {
+    if other != ascent.level { @best_for(other) == old @best_for(other) }
+  }
+
+  @best[ascent.level.name] = earned_by(ascent.climb).joined(@best_for(ascent.level))
+}
+
 live saved = storage.slot("climbing-spark", Notebook {})
 
-pub fn best(level: Level) -> Honors { @saved.value.best.get(level.name) else Honors {} }
+pub fn best(level: Level) -> Honors { @saved.value.best_for(level) }
 
-pub fn note(level: Level, earned: Honors) {
-  @saved.change(it => it.best[level.name] = earned.joined(it.best.get(level.name) else Honors {}))
-}
+pub fn note(ascent: Ascent) { @saved.change(it => it.add(ascent)) }

@@ -1,5 +1,5 @@
-import test_tabs { becomes_true, css }
-import ./playing { open_game }
+import test_tabs { BrowserTab, becomes_true, css }
+import ./playing { follow_route, open_game, tally }
 
 with test_tabs
 
@@ -16,6 +16,27 @@ test "a poorer climb adds its seals to the saved ones, and the best charge stays
   expect tab.texts(css(".tower small"))[..2] == ["Best: 90 kV", "Branching wires"]
   expect tab.count(css(".earned")) == 2
   expect tab.count(css(`#tower-cellar [aria-label="Never snapped: yes"]`)) == 1
+}
+
+// How many seals each tower shows on the title screen.
+fn seal_counts(tab: BrowserTab) -> List<Int> {
+  Level.all.map(level => tab.count(css("#tower-{level.name} .earned")))
+}
+
+test "a climb is saved under its own tower, beside what another tab has saved meanwhile" {
+  set_time_limit(10m)
+  tab = open_game()
+  tab.click(css("#tower-stair"))
+  others = `{"best":{"cellar":{"charge":90,"seals":["summit"]}}}`
+  tab.store(:local, "climbing-spark", others, is_heard: false)
+  follow_route(tab, :stair)
+
+  // There's a chain of three workers at 60, two chains of two at 30, a lone worker and a queen.
+  expect tally(tab) == ["180 kV", "9 of 9", "0"]
+  tab.reload()
+  expect tab.texts(css(".tower small"))
+    == ["Best: 90 kV", "Best: 180 kV", "Fans", "Baffles", "Everything at once"]
+  expect seal_counts(tab) == [1, 3, 0, 0, 0]
 }
 
 test "a damaged notebook is treated as empty" {

@@ -14,6 +14,12 @@ pub data Honors { charge: Int = 0, seals: List<Seal> = [] }
 pub Honors is Json
 
 pub fn earned_by(climb: Climb) -> Honors {
+  claim result.charge == climb.charge
+  claim result.seals.has(:summit) == climb.is_finished()
+  claim result.seals.has(:unbroken) == (climb.is_finished() and climb.snaps == 0)
+  claim result.seals.has(:swarm)
+    == (climb.is_finished() and every firefly in climb.fireflies { firefly.is_caught() })
+
   Honors { charge: climb.charge, seals: Seal.all.filter(seal => deserves(climb, seal)) }
 }
 
