@@ -7,9 +7,14 @@ import ./darkroom { Darkroom }
 import ./game
 import ./hud { Hud }
 import ./plate { Plate }
+import ./rules/spark { Spark }
 import ./sound
 import ./stage { Stage }
 import ./title { Title }
+
+// Only the stage's frames move the arc.
+claim never uses Spark.tick except [game.advance]
+claim never uses game.advance except [stage.animate]
 
 type Command = pause | restart | mute
 

@@ -2,13 +2,10 @@
 import ./controls
 import ./notebook
 import ./rules/ascent { Ascent }
-import ./rules/fixtures { tick_seconds }
 import ./rules/levels { Level }
+import ./rules/pace { Pace }
 import ./rules/routes { route_breath }
 import ./sound
-
-// A frame that takes longer than this slows the game down, so that it can't run on unseen.
-const longest_frame = 0.1
 
 // Behind the title, the towers climb themselves.
 pub type Phase = title | climbing | paused | finished
@@ -16,7 +13,7 @@ pub type Phase = title | climbing | paused | finished
 pub var phase = Phase.title
 pub var ascent = Ascent(Level.cellar)
 pub var climbs_started = 0
-var seconds_owed = 0.0
+var pace = Pace()
 
 pub fn start(level: Level) {
   sound.wake()
@@ -52,13 +49,10 @@ task pause_when_left {
   }
 }
 
-// Plays the ticks that fit in a frame. Rounding to the nearest tick gives an ordinary screen
-// exactly one for each.
+// Plays the ticks that fit in a frame.
 pub fn advance(seconds: F64) {
-  @seconds_owed += min(seconds, longest_frame)
-  while @seconds_owed >= tick_seconds / 2.0 {
+  for _ in 0..@pace.ticks_for_frame(seconds) {
     if @phase == :title { demonstrate() } else if @phase == :climbing { play() }
-    @seconds_owed -= tick_seconds
   }
 }
 

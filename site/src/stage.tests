@@ -39,6 +39,21 @@ test "a shortcut shows in green before the arc jumps, and the feet glow on their
   expect length_percent(tab) < before - 10 and tally(tab)[2] == "0"
 }
 
+test "a frame that stalls for a second plays just a tenth of one" {
+  set_time_limit(2m)
+  tab = open_game()
+  tab.set_frame_rate(1)
+  wait(2s)
+  tab.click(css("#tower-cellar"))
+  tab.key_down("right")
+  var twin = Ascent(:cellar)
+  for _ in 0..8 {
+    wait(1s)
+    for _ in 0..6 { _ = twin.tick(:right) }
+    expect length_percent(tab) == (100.0 * twin.climb.spark.strain()).to_int_clamped()
+  }
+}
+
 test "a firefly shines until it's caught, and a gap's lamps light once it's passed" {
   set_time_limit(2m)
   tab = start(:cellar)

@@ -3,6 +3,7 @@ import ./climb { Climb, Event }
 import ./exposure { Exposure }
 import ./floor { stack }
 import ./levels { Level }
+import ./spark { Spark }
 import ./vector { Side }
 
 // How long an event's flash lasts.
@@ -24,6 +25,10 @@ pub type Ascent {
 pub fn Ascent.new(level: Level) -> Ascent { Ascent { level, climb: stack(level.floors()) } }
 
 pub fn Ascent.tick(edit self, blowing: Side?) -> List<Event> {
+  // The arc lives just one tick for each of the game's.
+  claim Spark.tick.calls.size == if old @climb.is_finished() { 0 } else { 1 }
+  claim @level == old @level
+
   @clock += 1
   for edit flash in @flashes { flash.age += 1 }
   @flashes.retain(flash => flash.age < flash_ticks)
