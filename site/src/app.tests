@@ -38,6 +38,15 @@ test "blowing for too long snaps the arc, which keeps its fireflies and is struc
   expect 5 <= length_percent(tab) < 15
 }
 
+test "each of the four keys blows its own way" {
+  tab = start(:cellar)
+  for (key, arrow) in [("left", "←"), ("a", "←"), ("right", "→"), ("d", "→")] {
+    tab.key_down(key)
+    expect tab.texts(css(".blowing")) == [arrow]
+    tab.key_up(key)
+  }
+}
+
 test "the latest key wins, and letting it go returns to the one that's still held" {
   tab = start(:cellar)
   tab.key_down("left")
@@ -94,6 +103,26 @@ test "leaving the tab pauses the climb" {
   tab.hide()
   tab.show()
   expect tab.is_visible("Resume")
+}
+
+test "leaving the window pauses the climb, though the page still shows, and lets go of the keys" {
+  set_time_limit(2m)
+  tab = start(:cellar)
+  for _ in 0..2 {
+    tab.focus("Pause")
+    tab.key_down("right")
+    wait(250ms)
+    expect not tab.is_visible("Resume") and tab.texts(css(".blowing")) == ["→"]
+
+    // Pause is the last control, so this takes the focus out of the window.
+    tab.press("tab")
+    paused_at = length_percent(tab)
+    wait(500ms)
+    expect tab.is_visible("Resume") and length_percent(tab) == paused_at
+    tab.click("Resume")
+    expect tab.count(css(".blowing")) == 0
+    tab.key_up("right")
+  }
 }
 
 test "the pause menu starts the same tower over, or goes back to the title" {
