@@ -1,42 +1,30 @@
-import test_tabs { BrowserTab, TestColor, css, wait }
-import ./playing { length_percent, open_game, start, tally }
+import test_tabs { TestColor, css, wait }
+import ./playing { length_percent, open_game, tally }
 import ./rules/ascent { Ascent }
-import ./rules/vector { Side, Vector }
+import ./rules/vector { Vector }
+import ./watching { Watch, is_white_hot }
 
 with test_tabs
 
-// Plays five ticks, which is one frame, both on the page and in a copy of its game.
-fn play_frame(edit twin: Ascent, blowing: Side?) {
-  wait(if twin.clock % 15 == 0 { 84ms } else { 83ms })
-  for _ in 0..5 { _ = twin.tick(blowing) }
-}
-
-// The test's window shows the tower at half size, with the camera's height 30% of the way up.
-fn color_at(tab: BrowserTab, twin: Ascent, place: Vector) -> TestColor {
-  tab.color_at(css("#stage"), 320.0 + place.x / 2.0, 0.7 * 385.0 - (place.y - twin.focus) / 2.0)
-}
-
-fn is_white_hot(color: TestColor) -> Bool { min(color.r, min(color.g, color.b)) > 235 }
 fn is_green(color: TestColor) -> Bool { color.g > 150 and color.g > color.r + 40 }
 
 test "a shortcut shows in green before the arc jumps, and the feet glow on their wires" {
   set_time_limit(2m)
-  tab = start(:cellar)
-  tab.key_down("right")
-  var twin = Ascent(:cellar)
-  while (twin.climb.spark.glimmer?.ticks else 0) < 40 { play_frame(edit twin, :right) }
-  spark = copy twin.climb.spark
+  var watch = Watch(:cellar)
+  watch.blow(:right)
+  watch.play_until(now => (now.glimmer?.ticks else 0) >= 40)
+  spark = copy watch.spark()
   glimmer = spark.glimmer else panic("the glimmer has gone")
   line = glimmer.shortcut.line(spark.points(), spark.tower)
-  expect is_green(color_at(tab, twin, line.from.toward(line.to, 0.5)))
-  expect is_white_hot(color_at(tab, twin, spark.tower.left.trunk.at(spark.arc.left.height)))
-  expect is_white_hot(color_at(tab, twin, spark.tower.right.trunk.at(spark.arc.right.height)))
-  expect color_at(tab, twin, spark.points()[24]).b > 150
-  expect color_at(tab, twin, Vector(-150.0, 200.0)).b < 90
+  expect is_green(watch.color_at(line.from.toward(line.to, 0.5)))
+  expect is_white_hot(watch.color_at(spark.tower.left.trunk.at(spark.arc.left.height)))
+  expect is_white_hot(watch.color_at(spark.tower.right.trunk.at(spark.arc.right.height)))
+  expect watch.color_at(spark.points()[24]).b > 150
+  expect watch.color_at(Vector(-150.0, 200.0)).b < 90
 
-  before = length_percent(tab)
-  for _ in 0..2 { play_frame(edit twin, :right) }
-  expect length_percent(tab) < before - 10 and tally(tab)[2] == "0"
+  before = length_percent(watch.tab)
+  for _ in 0..2 { watch.play_frame() }
+  expect length_percent(watch.tab) < before - 10 and tally(watch.tab)[2] == "0"
 }
 
 test "a frame that stalls for a second plays just a tenth of one" {
@@ -56,21 +44,20 @@ test "a frame that stalls for a second plays just a tenth of one" {
 
 test "a firefly shines until it's caught, and a gap's lamps light once it's passed" {
   set_time_limit(2m)
-  tab = start(:cellar)
-  var twin = Ascent(:cellar)
-  for _ in 0..38 { play_frame(edit twin, none) }
+  var watch = Watch(:cellar)
+  firefly = copy watch.twin.climb.fireflies[0]
   lamp = Vector(78.0, 640.0)
-  expect color_at(tab, twin, twin.climb.fireflies[0].place(twin.clock)).r > 220
-  expect color_at(tab, twin, lamp).b < 90
+  watch.blow_until(none, 190)
+  expect watch.color_at(firefly.place(watch.twin.clock)).r > 220
+  expect watch.color_at(lamp).b < 90
 
-  tab.key_down("right")
-  for _ in 0..15 { play_frame(edit twin, :right) }
-  tab.key_up("right")
-  while twin.climb.spark.highest < 600.0 { play_frame(edit twin, none) }
-  expect color_at(tab, twin, twin.climb.fireflies[0].place(twin.clock)).r < 90
-  expect color_at(tab, twin, lamp).b < 150
-  while twin.climb.spark.highest < 640.0 { play_frame(edit twin, none) }
-  expect color_at(tab, twin, lamp).b > 220
+  watch.blow_until(:right, 265)
+  watch.blow(none)
+  watch.play_until(spark => spark.highest >= 600.0)
+  expect watch.color_at(firefly.place(watch.twin.clock)).r < 90
+  expect watch.color_at(lamp).b < 150
+  watch.play_until(spark => spark.highest >= 640.0)
+  expect watch.color_at(lamp).b > 220
 }
 
 test "the title and the gauges fit a phone" {

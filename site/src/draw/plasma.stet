@@ -52,5 +52,6 @@ pub fn draw_glimmer(pen: Pen, spark: Spark, seed: Int) {
     disc(pen, point, 1.2 + 2.2 * noise(seed, i), light(glimmer_hue, 1.0, lightness: 75))
   }
 
-  for end in [span.from, span.to] { glow(pen, end, 24.0 + 16.0 * ripeness, glimmer_hue, 0.8) }
+  // A jump back from a dead end is nearly a point, so this reaches past the arc's halo.
+  for end in [span.from, span.to] { glow(pen, end, 36.0 + 12.0 * ripeness, glimmer_hue, 0.8) }
 }

@@ -26,11 +26,13 @@ pub fn draw_scene(pen: Pen, camera: Camera, ascent: Ascent, is_calm: Bool) {
   draw_fork_arrows(pen, spark)
   draw_fixtures(pen, camera, climb)
   draw_draft(pen, spark.arc.height() + 60.0, climb.breath, climb.ticks)
-
-  // Light adds up to white where it crosses a wire, so the glimmer is painted, to keep it green.
-  draw_glimmer(pen, spark, seed)
   pen.global_composite_operation = :lighter
   draw_warm_trail(pen, ascent.exposure, ascent.clock)
+
+  // Light adds up to white, so the glimmer is painted over the wires and the trail to stay green.
+  pen.global_composite_operation = :source_over
+  draw_glimmer(pen, spark, seed)
+  pen.global_composite_operation = :lighter
   draw_arc(pen, spark, seed)
   for flash in ascent.flashes { draw_flash(pen, camera, flash, spark, seed) }
 }

@@ -1,0 +1,68 @@
+// Plays a tower both on the page and in a twin of its game, which says where on the canvas to look.
+import test_tabs { BrowserTab, TestColor, css, wait }
+import ./playing { start }
+import ./rules/ascent { Ascent }
+import ./rules/levels { Level }
+import ./rules/routes { route_breath }
+import ./rules/spark { Spark }
+import ./rules/vector { Side, Vector }
+
+pub type Watch {
+  pub readonly tab: BrowserTab,
+  pub readonly twin: Ascent,
+  blowing: Side? = none,
+  frame_ticks: Int = 5,
+}
+
+pub fn Watch.new(level: Level) -> Watch { Watch { tab: start(level), twin: Ascent(level) } }
+
+pub fn Watch.spark(self) -> read Spark { @twin.climb.spark }
+
+pub fn Watch.blow(edit self, side: Side?) {
+  if side == @blowing { return }
+  if @blowing is some(held) { @tab.key_up(held.name) }
+  if side is some(next) { @tab.key_down(next.name) }
+  @blowing = side
+}
+
+pub fn Watch.play_frame(edit self) {
+  wait(time_of(@twin.clock + @frame_ticks) - time_of(@twin.clock))
+  for _ in 0..@frame_ticks { _ = @twin.tick(@blowing) }
+}
+
+fn time_of(tick: Int) -> Duration { Duration.from_ms((1000 * tick).ceil_div(60)) }
+
+pub fn Watch.play_until(edit self, is_done: fn(Spark) -> Bool) {
+  while not is_done(@spark()) { @play_frame() }
+}
+
+pub fn Watch.blow_until(edit self, side: Side?, tick: Int) {
+  @blow(side)
+  while @twin.clock < tick { @play_frame() }
+}
+
+pub fn Watch.follow_route_until(edit self, tick: Int) {
+  while @twin.clock < tick {
+    @blow(route_breath(@twin.level, @twin.clock))
+    @play_frame()
+  }
+}
+
+// Plays the frame that's already due. After that, each frame is one tick.
+pub fn Watch.show_every_tick(edit self) {
+  @tab.set_frame_rate(60)
+  @play_frame()
+  @frame_ticks = 1
+}
+
+// The test's window shows the tower at half size, with the camera's height 30% of the way up.
+pub fn Watch.pixel_of(self, place: Vector) -> Vector {
+  Vector(320.0 + place.x / 2.0, 0.7 * 385.0 - (place.y - @twin.focus) / 2.0)
+}
+
+pub fn Watch.color_at(self, place: Vector) -> TestColor {
+  pixel = @pixel_of(place)
+  @tab.color_at(css("#stage"), pixel.x, pixel.y)
+}
+
+pub fn is_white_hot(color: TestColor) -> Bool { min(color.r, min(color.g, color.b)) > 235 }
