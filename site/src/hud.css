@@ -71,3 +71,8 @@ p.showing {
   .tally div:first-child dd { font-size: 1.3rem }
   p.showing { font-size: 0.95rem }
 }
+
+/* In a low window, a hint at the bottom would hide a shortcut that glimmers below the arc's feet. */
+@media (orientation: landscape) and (max-height: 40rem), (orientation: landscape) and (max-width: 56rem) {
+  p.showing { position: fixed; inset: 0.75rem 6.75rem auto 13.6rem; width: fit-content; margin: 0 auto; font-size: 0.95rem }
+}

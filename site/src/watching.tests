@@ -1,8 +1,9 @@
 // Plays a tower both on the page and in a twin of its game, which says where on the canvas to look.
-import test_tabs { BrowserTab, TestColor, css, wait }
+import test_tabs { BoundingBox, BrowserTab, TestColor, css, wait }
 import ./playing { start }
 import ./rules/ascent { Ascent }
 import ./rules/levels { Level }
+import ./rules/path { Segment }
 import ./rules/routes { route_breath }
 import ./rules/spark { Spark }
 import ./rules/vector { Side, Vector }
@@ -63,6 +64,19 @@ pub fn Watch.pixel_of(self, place: Vector) -> Vector {
 pub fn Watch.color_at(self, place: Vector) -> TestColor {
   pixel = @pixel_of(place)
   @tab.color_at(css("#stage"), pixel.x, pixel.y)
+}
+
+// Whether the hint or the gauges lie over any of the box round a line.
+pub fn Watch.is_covered(self, line: Segment) -> Bool {
+  (from, to) = (@pixel_of(line.from), @pixel_of(line.to))
+  box = BoundingBox {
+    x: min(from.x, to.x),
+    y: min(from.y, to.y),
+    width: (to.x - from.x).abs() + 1.0,
+    height: (to.y - from.y).abs() + 1.0,
+  }
+
+  @tab.bounding_boxes(css(".hud, .showing")).any(panel => panel.overlaps(box))
 }
 
 pub fn is_white_hot(color: TestColor) -> Bool { min(color.r, min(color.g, color.b)) > 235 }

@@ -34,6 +34,11 @@ pub fn draw_arc(pen: Pen, spark: Spark, seed: Int) {
   hue = strain_hue(strain)
   draw_bolt(pen, crackled(points, seed, 1.5 + 4.0 * strain), hue, 1.0)
   line(pen, crackled(points, seed + 7, 3.0 + 12.0 * strain), light(hue, 0.5, lightness: 78), 0.9)
+}
+
+pub fn draw_feet(pen: Pen, spark: Spark) {
+  if not spark.is_lit() { return }
+  (points, hue) = (spark.points(), strain_hue(spark.strain()))
   for foot in [points[0], points[points.size - 1]] {
     glow(pen, foot, 30.0, hue, 0.9)
     disc(pen, foot, 4.5, "#fff")

@@ -1,6 +1,5 @@
 import test_tabs { TestColor }
 import ../rules/levels { Level }
-import ../rules/path { Segment }
 import ../rules/vector { Side }
 import ../watching { Watch }
 
@@ -9,13 +8,18 @@ with test_tabs
 // The arc and its trail always have more blue than green, and the copper and brass more red.
 fn is_green(color: TestColor) -> Bool { color.g > 110 and color.g > max(color.r, color.b) + 15 }
 
-// The arc burns white where it crosses a glimmer, so this also looks just beside the place.
+// A foot's glow can reach the middle of a short glimmer, so this also looks just beside the place.
 fn is_green_near(watch: Watch, place: Vector) -> Bool {
   offsets = [0.0, 10.0, -10.0]
   offsets.any(y => offsets.any(x => is_green(watch.color_at(place + Vector(x, y)))))
 }
 
-fn span_of(spark: Spark) -> Segment? { spark.glimmer?.shortcut.line(spark.points(), spark.tower) }
+fn is_glimmer_showing(watch: Watch) -> Bool {
+  spark = watch.spark()
+  glimmer = spark.glimmer else return false
+  span = glimmer.shortcut.line(spark.points(), spark.tower)
+  is_green_near(watch, span.from.toward(span.to, 0.5)) and not watch.is_covered(span)
+}
 
 // Plays up to the next jump, and counts the ticks in a row for which its shortcut showed before it.
 fn ticks_of_warning(edit watch: Watch) -> Int {
@@ -23,14 +27,13 @@ fn ticks_of_warning(edit watch: Watch) -> Int {
   var shown = 0
   loop {
     watch.play_frame()
+    expect watch.twin.climb.snaps == 0
     if watch.twin.flashes.any(flash => flash.age == 0 and flash.event is :jumped(_)) {
       return shown
     }
 
     if watch.spark().glimmer?.ticks == 0 { shown = 0 }
-    is_showing =
-      span_of(watch.spark()) is some(span) and is_green_near(watch, span.from.toward(span.to, 0.5))
-    shown = if is_showing { shown + 1 } else { 0 }
+    shown = if is_glimmer_showing(watch) { shown + 1 } else { 0 }
   }
 }
 
@@ -42,6 +45,14 @@ test "a shortcut across a loop shows in every tick of its warning" {
   var watch = Watch(:cellar)
   watch.blow_until(:right, 55)
   expect not is_green_near(watch, Vector(0.0, watch.spark().arc.height()))
+  expect ticks_of_warning(edit watch) == whole_warning
+}
+
+test "a shortcut that's far below the feet, at a glass post, isn't hidden by the hint" {
+  set_time_limit(10m)
+  var watch = Watch(:gallery)
+  watch.blow_until(none, 840)
+  watch.blow(:left)
   expect ticks_of_warning(edit watch) == whole_warning
 }
 

@@ -9,7 +9,7 @@ import ./ink { Pen, glow }
 import ./machine { draw_coil, draw_globes }
 import ./masonry { draw_masonry, roof_under }
 import ./night { draw_night }
-import ./plasma { draw_arc, draw_glimmer, strain_hue }
+import ./plasma { draw_arc, draw_feet, draw_glimmer, strain_hue }
 import ./traces { draw_warm_trail }
 import ./wires { draw_fork_arrows, draw_gaps, draw_wires }
 
@@ -28,13 +28,14 @@ pub fn draw_scene(pen: Pen, camera: Camera, ascent: Ascent, is_calm: Bool) {
   draw_draft(pen, spark.arc.height() + 60.0, climb.breath, climb.ticks)
   pen.global_composite_operation = :lighter
   draw_warm_trail(pen, ascent.exposure, ascent.clock)
+  draw_arc(pen, spark, seed)
+  for flash in ascent.flashes { draw_flash(pen, camera, flash, spark, seed) }
 
-  // Light adds up to white, so the glimmer is painted over the wires and the trail to stay green.
+  // Light adds up to white, so the glimmer is painted over it, to keep it green.
   pen.global_composite_operation = :source_over
   draw_glimmer(pen, spark, seed)
   pen.global_composite_operation = :lighter
-  draw_arc(pen, spark, seed)
-  for flash in ascent.flashes { draw_flash(pen, camera, flash, spark, seed) }
+  draw_feet(pen, spark)
 }
 
 fn draw_setting(pen: Pen, camera: Camera, climb: Climb) {
