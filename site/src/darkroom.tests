@@ -1,7 +1,9 @@
 import test_tabs { BrowserTab, TestColor, becomes_true, css, wait }
-import ./playing { follow_route, start, tally }
+import ./playing { follow_route, hold, start, tally }
 
 with test_tabs
+
+const unexposed = TestColor { r: 7, g: 6, b: 15, a: 255 }
 
 // The color at a place in the first tower. Its print is 2312 wide, with three panels that are each
 // 720 by 1050, and the lowest begins 160 below the first gap.
@@ -25,7 +27,7 @@ test "a whole climb develops into a picture of where the arc went, which can be 
 
   // Every panel is lit between the wires. The first loop went to the right, and left a gold star.
   for height in [100.0, 1500.0, 2800.0] { expect printed_at(tab, 0.0, height).b > 50 }
-  expect printed_at(tab, -130.0, 400.0) == TestColor { r: 7, g: 6, b: 15, a: 255 }
+  expect printed_at(tab, -130.0, 400.0) == unexposed
   expect printed_at(tab, 130.0, 400.0).r > 180 and printed_at(tab, 130.0, 400.0).g > 150
 
   tab.click("Save picture")
@@ -41,10 +43,32 @@ test "a whole climb develops into a picture of where the arc went, which can be 
   expect tally(tab) == ["0 kV", "0 of 9", "0"]
 }
 
-// The blue of the first tower's plate, which shows the heights from -160 to 2990.
-fn plate_blue(tab: BrowserTab, height: F64) -> Int {
+// The first tower's plate is 720 wide, and shows the heights from -160 to 2990.
+fn plate_color(tab: BrowserTab, x: F64, height: F64) -> TestColor {
   box = tab.bounding_box(css("#plate"))
-  tab.color_at(css("#plate"), box.width / 2.0, box.height * (2990.0 - height) / 3150.0).b
+  tab.color_at(
+    css("#plate"),
+    box.width * (0.5 + x / 720.0),
+    box.height * (2990.0 - height) / 3150.0,
+  )
+}
+
+fn plate_blue(tab: BrowserTab, height: F64) -> Int { plate_color(tab, 0.0, height).b }
+
+test "a try that snapped stays in the picture, more faintly than the one that got through" {
+  set_time_limit(5m)
+  tab = start(:cellar)
+  wait(3200ms)
+  hold(tab, "left", 2400ms)
+  wait(2s)
+
+  // Only the failed try's loop went out to the left, and nothing went to the right.
+  expect plate_color(tab, -130.0, 360.0).b > 20 and plate_color(tab, 130.0, 360.0) == unexposed
+  expect becomes_true(1m, () => tab.is_visible("Save picture"))
+  expect tally(tab) == ["0 kV", "0 of 12", "1"]
+  expect tab.texts(css(".missed")) == ["Caught every firefly", "Never snapped"]
+  expect 20 < printed_at(tab, -130.0, 360.0).b < printed_at(tab, 0.0, 1500.0).b
+  expect printed_at(tab, 130.0, 340.0) == unexposed
 }
 
 test "the plate is exposed as far as the arc has climbed, and starting over clears it" {

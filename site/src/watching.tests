@@ -80,3 +80,10 @@ pub fn Watch.is_covered(self, line: Segment) -> Bool {
 }
 
 pub fn is_white_hot(color: TestColor) -> Bool { min(color.r, min(color.g, color.b)) > 235 }
+
+pub fn brightness(color: TestColor) -> Int { color.r + color.g + color.b }
+
+// Whether something at this place is plainly brighter than the wall that's `away` from it.
+pub fn Watch.stands_out(self, place: Vector, away: Vector) -> Bool {
+  brightness(@color_at(place)) > brightness(@color_at(place + away)) + 100
+}

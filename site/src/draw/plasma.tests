@@ -61,7 +61,9 @@ fn ticks_of_warning_at_dead_end(level: Level, tick: Int, side: Side) -> Int {
   var watch = Watch(level)
   watch.follow_route_until(tick)
   watch.blow(none)
-  expect watch.spark().arc.foot(side).branch is not none
+  index = watch.spark().arc.foot(side).branch else panic("the foot is on its trunk")
+  dead_end = watch.spark().tower.electrode(side).branches[index].wire
+  expect watch.stands_out(dead_end.at(dead_end.bottom() + 80.0), Vector(side.sign * 30.0, 0.0))
   shown = ticks_of_warning(edit watch)
   expect watch.spark().arc.foot(side).branch is none
   shown
