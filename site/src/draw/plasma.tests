@@ -78,3 +78,55 @@ test "the right foot's jump back from a dead end shows in every tick of its warn
   set_time_limit(10m)
   expect ticks_of_warning_at_dead_end(:spire, 920, :right) == whole_warning
 }
+
+// The place that's `distance` outside the arc's point number `i`.
+fn beside_arc(spark: Spark, i: Int, distance: F64) -> Vector {
+  points = spark.points()
+  points[i] + (points[i + 1] - points[i - 1]).unit().turned_left() * distance
+}
+
+test "the arc is blue while it's short, and red just before it snaps" {
+  set_time_limit(2m)
+  var watch = Watch(:cellar)
+  watch.blow_until(none, 190)
+  short = watch.color_at(beside_arc(watch.spark(), 24, 5.0))
+  expect short.b > short.r + 50
+  watch.blow(:left)
+  watch.play_until(spark => spark.strain() > 0.95)
+  long = watch.color_at(beside_arc(watch.spark(), 24, 5.0))
+  expect long.r > long.b + 50
+}
+
+// The side of a point that the arc's white core has crackled to, or none if it's about centered.
+fn crackle_at(watch: Watch, i: Int) -> Side? {
+  lean = watch.color_at(beside_arc(watch.spark(), i, 2.0)).g
+    - watch.color_at(beside_arc(watch.spark(), i, -2.0)).g
+  if lean > 150 { :left } else if lean < -150 { :right } else { none }
+}
+
+// Plays five frames, and counts the points where the crackle changes sides.
+fn flickering_points(edit watch: Watch) -> Int {
+  var sides = List.filled(20, List<Side>())
+  for _ in 0..5 {
+    watch.play_frame()
+    for i in 0..sides.size {
+      if crackle_at(watch, 14 + i) is some(side) { sides[i].push(side) }
+    }
+  }
+
+  expect sides.count(seen => not seen.is_empty()) >= 10
+  sides.count(seen => seen.has(:left) and seen.has(:right))
+}
+
+test "the arc's crackle holds still for someone who has asked for less motion" {
+  set_time_limit(5m)
+  is_reduced = each(false, true)
+  var watch = Watch(:cellar)
+  watch.tab.set_reduced_motion(is_reduced)
+  watch.blow_until(none, 190)
+  watch.blow_until(:left, 240)
+
+  // The crackle is only a few units wide, so it takes a sharp screen to measure.
+  watch.tab.resize(640, 385, pixel_ratio: 3.0)
+  expect (flickering_points(edit watch) == 0) == is_reduced
+}
