@@ -1,4 +1,5 @@
 // The air remembers where the arc has been. Warm air conducts, and cold air hardly does.
+import ./counting { count_overflowed, raise }
 import ./tower { half_width }
 import ./vector { Vector }
 
@@ -11,21 +12,26 @@ pub const cooling_ticks = 150
 const cell_size = 12.0
 const columns = (2.0 * half_width / cell_size).to_int_clamped() + 1
 
+// This is far above any tower, and only keeps a cell's number from overflowing.
+const last_row = 10_000_000
+
 // Each cell of a grid holds the tick at which it will be cold, so cooling takes no work.
 pub type Air { now: Int = 0, cold_at: List<Int> = [] }
+  claim @now >= 0 and every tick in @cold_at { tick >= 0 }
 
 pub fn Air.new() -> Air { Air {} }
 
 // Lets a tick go by, in which the arc burns along `points`.
 pub fn Air.burn(edit self, points: [Vector]) {
-  @now += 1
+  raise(edit @now)
+  cold_at = @now.checked_add(cooling_ticks) else count_overflowed()
   for i in 1..points.size {
     (from, to) = (points[i - 1], points[i])
     count = sample_count(from, to)
     for step in 0..count {
       cell = cell_of(sample(from, to, step, count))
       if cell >= @cold_at.size { @cold_at.grow_by(cell + 1 - @cold_at.size, 0) }
-      @cold_at[cell] = @now + cooling_ticks
+      @cold_at[cell] = cold_at
     }
   }
 }
@@ -60,5 +66,5 @@ fn sample(from: Vector, to: Vector, step: Int, count: Int) -> Vector {
 
 fn cell_of(point: Vector) -> Int {
   column = ((point.x + half_width) / cell_size).to_int_clamped(0, columns - 1)
-  (point.y / cell_size).to_int_clamped(0) * columns + column
+  (point.y / cell_size).to_int_clamped(0, last_row) * columns + column
 }

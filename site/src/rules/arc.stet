@@ -8,7 +8,7 @@ import ./wire { Foot }
 pub const bead_count = 47
 
 // An arc's ends are places on wires and not points in the air, so they can't come loose.
-pub data Arc { left: Foot, right: Foot, beads: List<Vector> }
+pub data Arc { left: Foot, right: Foot, beads: List<Vector> } where beads.size == bead_count
 
 // A new arc, straight across from one trunk to the other.
 pub fn struck_at(tower: Tower, height: F64) -> Arc {

@@ -1,5 +1,6 @@
 // A climb as the player sees it: with its picture, the camera's height and what has just happened.
 import ./climb { Climb, Event }
+import ./counting { count_overflowed, raise }
 import ./exposure { Exposure }
 import ./floor { stack }
 import ./levels { Level }
@@ -25,12 +26,16 @@ pub type Ascent {
 pub fn Ascent.new(level: Level) -> Ascent { Ascent { level, climb: stack(level.floors()) } }
 
 pub fn Ascent.tick(edit self, blowing: Side?) -> List<Event> {
+  // A panic or an endless loop here would freeze the game, and would satisfy every other claim.
+  claim never panics except [count_overflowed]
+  claim terminates
+
   // The arc lives just one tick for each of the game's.
   claim Spark.tick.calls.size == if old @climb.is_finished() { 0 } else { 1 }
   claim @level == old @level
 
-  @clock += 1
-  for edit flash in @flashes { flash.age += 1 }
+  raise(edit @clock)
+  for edit flash in @flashes { raise(edit flash.age) }
   @flashes.retain(flash => flash.age < flash_ticks)
   @focus += (@climb.spark.arc.height() - @focus) * 0.08
   if @climb.is_finished() { return [] }

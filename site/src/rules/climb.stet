@@ -1,6 +1,8 @@
 // One climb of a tower: the arc, the player's breath, the fireflies and the score.
+import ./counting { count_overflowed, raise }
 import ./firefly { Firefly, Kind }
 import ./fixtures { ticks_per_second }
+import ./path { Line }
 import ./spark { Spark }
 import ./tower { Tower }
 import ./vector { Side, Vector }
@@ -14,7 +16,7 @@ const chain_ticks = ticks_per_second
 // The second firefly of a chain is worth double, the third triple, and so on.
 pub data Catch { place: Vector, kind: Kind, chain: Int }
 
-pub fn Catch.charge(self) -> Int { @kind.charge * @chain }
+pub fn Catch.charge(self) -> Int { @chain.checked_mul(@kind.charge) else count_overflowed() }
 
 // What README.md says that a catch is worth.
 spec fn worth(prize: Catch) -> Int {
@@ -22,12 +24,7 @@ spec fn worth(prize: Catch) -> Int {
 }
 
 // Something for the page to show or play.
-pub type Event =
-  | caught(Catch)
-  | jumped(abandoned: List<Vector>)
-  | snapped(List<Vector>)
-  | struck
-  | finished
+pub type Event = caught(Catch) | jumped(abandoned: Line) | snapped(Line) | struck | finished
 
 spec fn catches_in(events: [Event]) -> [Catch] {
   events.flat_map(event => if event is :caught(prize) { [prize] } else { [] })
@@ -43,6 +40,7 @@ pub type Climb {
   chain: Int = 0,
   last_catch_tick: Int = 0,
 }
+  claim 0 <= @last_catch_tick <= @ticks
 
 pub fn Climb.new(tower: Tower, fireflies: [Firefly]) -> Climb {
   claim result.charge == 0 and result.chain == 0 and result.snaps == 0
@@ -87,13 +85,13 @@ pub fn Climb.tick(edit self, blowing: Side?) -> List<Event> {
 
   var events = List<Event>()
   if @is_finished() { return events }
-  @ticks += 1
+  raise(edit @ticks)
   @breath += ((blowing?.sign else 0.0) - @breath).clamp(-breath_change, breath_change)
   before = @spark.points()
   match @spark.tick(@breath) {
     :jumped => events.push(:jumped(before))
     :snapped => {
-      @snaps += 1
+      raise(edit @snaps)
       events.push(:snapped(@spark.points()))
     }
     :struck => events.push(:struck)
@@ -104,7 +102,7 @@ pub fn Climb.tick(edit self, blowing: Side?) -> List<Event> {
   for i, prize in prizes {
     invariant identical(catches_in(events), prizes[..i])
 
-    @charge += prize.charge()
+    raise(edit @charge, amount: prize.charge())
     events.push(:caught(prize))
   }
 
@@ -135,7 +133,7 @@ fn Climb.catch_fireflies(edit self) -> List<Catch> {
     invariant @keeps_chain(old self, catches)
 
     if not firefly.meet(points, @ticks) { continue }
-    @chain = if @ticks - @last_catch_tick <= chain_ticks { @chain + 1 } else { 1 }
+    if @ticks - @last_catch_tick <= chain_ticks { raise(edit @chain) } else { @chain = 1 }
     @last_catch_tick = @ticks
     catches.push(Catch { place: firefly.place(@ticks), kind: firefly.kind, chain: @chain })
   }

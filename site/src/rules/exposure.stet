@@ -1,6 +1,7 @@
 // What a camera with its shutter open sees of a climb.
 import ./climb { Catch, Climb, Event }
-import ./vector { Vector }
+import ./counting { raise }
+import ./path { Line }
 
 // The arc leaves a trace this often.
 pub const trace_ticks = 3
@@ -11,7 +12,7 @@ const most_ghosts = 900
 // Most traces are of the arc burning, and the others are of its last moment on a path.
 pub type Cause = burn | jump | snap
 
-pub data Trace { points: List<Vector>, tick: Int, cause: Cause = :burn }
+pub data Trace { points: Line, tick: Int, cause: Cause = :burn }
 
 pub type Exposure {
   // The way up so far, in order.
@@ -44,7 +45,7 @@ pub fn Exposure.record(edit self, climb: Climb, events: [Event]) {
 }
 
 fn Exposure.abandon_above(edit self, height: F64) {
-  @restarts += 1
+  raise(edit @restarts)
   ghosts = @ghosts + @traces.filter(trace => trace.height() >= height)
   @ghosts = ghosts[max(ghosts.size - most_ghosts, 0)..]
   @traces.retain(trace => trace.height() < height)

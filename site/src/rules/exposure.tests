@@ -1,6 +1,6 @@
 import ./firefly { Firefly }
 import ./samples { hourglasses, ladder }
-import ./vector { Side }
+import ./vector { Side, Vector }
 
 fn expose(edit climb: Climb, blowing: Side?, is_done: fn(Climb) -> Bool) -> Exposure {
   var exposure = Exposure()

@@ -2,6 +2,8 @@
 import math { tau }
 import ./vector { Vector }
 
+pub type Line = List<Vector> where it.size >= 2
+
 pub fn length(points: [Vector]) -> F64 {
   var total = 0.0
   for i in 1..points.size { total += points[i - 1].distance_to(points[i]) }

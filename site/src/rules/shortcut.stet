@@ -7,9 +7,12 @@ import ./tower { Tower }
 import ./vector { Vector }
 import ./wire { Foot, Wire }
 
+// A position among an arc's points, which are its beads and its two feet.
+pub type PointIndex = Int where 0 <= it <= bead_count + 1
+
 // An end moves with one of the arc's points. It's either that point, or a new place for a foot on
 // the trunk that's level with it.
-pub type End = point(Int) | trunk_beside(Int)
+pub type End = point(PointIndex) | trunk_beside(PointIndex)
 
 // `from` is the end toward the left foot.
 pub data Shortcut { from: End, to: End }
@@ -19,10 +22,14 @@ const least_saving = 60.0
 
 // Where the shortcut lies, given the arc's points.
 pub fn Shortcut.line(self, points: [Vector], tower: Tower) -> Segment {
+  require points.size == bead_count + 2
+
   Segment { from: @from.place(points, tower.left.trunk), to: @to.place(points, tower.right.trunk) }
 }
 
 fn End.place(self, points: [Vector], trunk: Wire) -> Vector {
+  require points.size == bead_count + 2
+
   match self {
     :point(index) => points[index]
     :trunk_beside(index) => trunk.at(points[index].y)

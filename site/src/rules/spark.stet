@@ -150,6 +150,8 @@ fn Spark.climb(edit self, breath: F64) -> Move {
 }
 
 fn Spark.relight(edit self) -> Move {
+  require not @is_lit()
+
   @dark_ticks -= 1
   if @dark_ticks > 0 { return :waited }
   @air = Air()
