@@ -16,7 +16,11 @@ const chain_ticks = ticks_per_second
 // The second firefly of a chain is worth double, the third triple, and so on.
 pub data Catch { place: Vector, kind: Kind, chain: Int }
 
-pub fn Catch.charge(self) -> Int { @chain.checked_mul(@kind.charge) else count_overflowed() }
+pub fn Catch.charge(self) -> Int {
+  claim result == worth(self)
+
+  @chain.checked_mul(@kind.charge) else count_overflowed()
+}
 
 // What README.md says that a catch is worth.
 spec fn worth(prize: Catch) -> Int {
@@ -101,6 +105,8 @@ pub fn Climb.tick(edit self, blowing: Side?) -> List<Event> {
   prizes = @catch_fireflies()
   for i, prize in prizes {
     invariant identical(catches_in(events), prizes[..i])
+    invariant @charge == old @charge + prizes[..i].sum(worth)
+    invariant not events.any(event => event is :finished)
 
     raise(edit @charge, amount: prize.charge())
     events.push(:caught(prize))
@@ -123,6 +129,11 @@ spec fn Climb.keeps_chain(self, before: Climb, catches: [Catch]) -> Bool {
 }
 
 fn Climb.catch_fireflies(edit self) -> List<Catch> {
+  claim @fireflies.size == old @fireflies.size
+  claim every i, before in old @fireflies {
+    if before.is_caught() { @fireflies[i].is_caught() }
+  }
+
   claim result.size == @caught_count() - old @caught_count()
   claim @keeps_chain(old self, result)
 
