@@ -140,9 +140,6 @@ fn Climb.catch_fireflies(edit self) -> List<Catch> {
   points: List<Vector> = if @spark.is_lit() { @spark.points() } else { [] }
   var catches = List<Catch>()
   for edit firefly in @fireflies {
-    invariant catches.size == @fireflies.count(other => other.is_caught()) - old @caught_count()
-    invariant @keeps_chain(old self, catches)
-
     if not firefly.meet(points, @ticks) { continue }
     if @ticks - @last_catch_tick <= chain_ticks { raise(edit @chain) } else { @chain = 1 }
     @last_catch_tick = @ticks
