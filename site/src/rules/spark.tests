@@ -1,3 +1,5 @@
+import ./floor { stack }
+import ./floors
 import ./samples { hourglasses, ladder }
 import ./wire { Foot }
 
@@ -48,6 +50,24 @@ test "a glimmer goes out with no jump if the arc is let go in time" {
   while spark.glimmer is none { expect spark.tick(1.0) == :climbed }
   for _ in 0..200 { expect spark.tick(0.0) == :climbed }
   expect spark.glimmer is none
+}
+
+// Cut this finely, a path can't step over any cold air.
+fn resistance_in_small_steps(air: Air, points: [Vector]) -> F64 {
+  air.resistance(path.spread(points, 10_000))
+}
+
+test "a loop that's blown back doesn't jump to a shortcut that has cooled meanwhile" {
+  var spark = Spark(stack([floors.detour]).spark.tower)
+  for _ in 0..283 { _ = spark.tick(0.0) }
+  for _ in 0..59 { _ = spark.tick(-1.0) }
+  expect spark.glimmer is not none
+  while spark.glimmer is not none {
+    before = copy spark
+    expect spark.tick(1.0) != :jumped
+      or resistance_in_small_steps(before.air, spark.points())
+        < resistance_in_small_steps(before.air, before.points())
+  }
 }
 
 test "a gap that only one foot has reached isn't passed, and the arc restarts below it" {
