@@ -31,11 +31,11 @@ test "a climb is saved under its own tower, beside what another tab has saved me
   tab.store(:local, "climbing-spark", others, is_heard: false)
   follow_route(tab, :stair)
 
-  // There's a chain of three workers at 60, two chains of two at 30, a lone worker and a queen.
-  expect tally(tab) == ["180 kV", "9 of 9", "0"]
+  // There are two chains of three workers at 60 each, a chain of two at 30, and a queen at 50.
+  expect tally(tab) == ["200 kV", "9 of 9", "0"]
   tab.reload()
   expect tab.texts(css(".tower small"))
-    == ["Best: 90 kV", "Best: 180 kV", "Fans", "Baffles", "Everything at once"]
+    == ["Best: 90 kV", "Best: 200 kV", "Fans", "Baffles", "Everything at once"]
   expect seal_counts(tab) == [1, 3, 0, 0, 0]
 }
 

@@ -33,7 +33,7 @@ fn Spot.place(self) -> Vector {
 fn felt_resistance(air: Air, from: Vector, to: Vector) -> F64 {
   var total = 0.0
   for step in 0..10_000 {
-    total += 16.0 - 15.0 * air.warmth_at(from.toward(to, (F64(step) + 0.5) / 10_000.0))
+    total += 16.0 - 15.0 * air.warmth_of(cell_of(from.toward(to, (F64(step) + 0.5) / 10_000.0)))
   }
 
   from.distance_to(to) * total / 10_000.0

@@ -92,7 +92,7 @@ pub const crosswinds = Floor {
 
 pub const post = Floor {
   height: 840,
-  bends: [bend(200, -62, 62), bend(380, -62, 62), bend(620, -115, 115)],
+  bends: [bend(200, -66, 66), bend(380, -66, 66), bend(620, -115, 115)],
   baffles: [glass(Vector(0, 270), Vector(0, 300))],
   fireflies: [worker(120, 440)],
 }

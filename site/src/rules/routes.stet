@@ -9,17 +9,17 @@ pub const beat_ticks = 20
 // L blows left, R blows right and a dot rests.
 pub fn route(level: Level) -> Text {
   match level {
-    :cellar => "............RRR.............LLLLL.......RRRR..............LLLLLLLLLLRRRRR....."
+    :cellar => "............RRR.............LLLLL.......RRRR.............LLLLLLLLLLLRRRRR....."
       + "...........LLLLL"
     :stair => "......R......RRRR.....................L........RRRR.....................L....."
       + "....LL..................LRRRRRR....R"
     :loft => "..........LR.RL....................LRRRRR...........................R..RRRRRLL"
       + "L...LL................LL........RRRR.......................LLL...LL"
     :gallery => ".......RRRRR.........................LLLLL....................LLLL....L......."
-      + ".................LLLLL....................LLLL...RRRR"
-    :spire => ".....RRRR.........LLLL................R.......RRR.......................LLLL.."
+      + ".................LLLLL....................LLLL..RRRRR"
+    :spire => ".....RRRR.........LLLL................R.......RRR...............L.......LLLL.."
       + "..........................LLLLL.......................RRRR.....LLL............"
-      + "...LLRRRR............................RRRRRRRRRLLLLL.......LLL.........LLLLLL"
+      + "...LLRRRR........................L...RRRRRRRRRLLLLL.......LLL.........LLLLLL"
   }
 }
 
