@@ -34,6 +34,12 @@ test "an arc that's left to snap all night doesn't fill the memory" {
   expect exposure.ghosts.size == 900 and exposure.traces.size < 300
 }
 
+test "the first failed try is still in the picture after nineteen more" {
+  var climb = Climb(hourglasses(), [])
+  exposure = expose(edit climb, none, now => now.snaps == 20)
+  expect exposure.ghosts.any(trace => trace.tick < 700)
+}
+
 test "a catch is marked where the firefly was" {
   home = Vector(130.0, 180.0)
   var climb = Climb(ladder([(0.0, 170.0), (700.0, 170.0)]), [Firefly { home }])
