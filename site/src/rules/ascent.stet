@@ -22,6 +22,8 @@ pub type Ascent {
   // The height that the camera is looking at, which trails the arc's.
   pub readonly focus: F64 = 0.0,
 }
+  // The picture shows every failed try, up to 900 of them.
+  claim min(@exposure.snaps_shown(), 900) == min(@climb.snaps, 900)
 
 pub fn Ascent.new(level: Level) -> Ascent { Ascent { level, climb: stack(level.floors()) } }
 

@@ -82,9 +82,10 @@ pub fn Climb.tick(edit self, blowing: Side?) -> List<Event> {
   claim @keeps_chain(old self, catches)
   claim if old @is_finished() { identical(self, old self) } else { @ticks == old @ticks + 1 }
 
-  // Every snap is counted, and the top is announced just as it's reached.
+  // Every snap is counted and announced, and the top is announced just as it's reached.
   claim @snaps
     == old @snaps + (if old @spark.dark_ticks <= 0 and @spark.dark_ticks > 0 { 1 } else { 0 })
+  claim result.count(event => event is :snapped(_)) == @snaps - old @snaps
   claim result.any(event => event is :finished) == (@is_finished() and not old @is_finished())
 
   var events = List<Event>()
@@ -106,6 +107,7 @@ pub fn Climb.tick(edit self, blowing: Side?) -> List<Event> {
   for i, prize in prizes {
     invariant identical(catches_in(events), prizes[..i])
     invariant @charge == old @charge + prizes[..i].sum(worth)
+    invariant events.count(event => event is :snapped(_)) == @snaps - old @snaps
     invariant not events.any(event => event is :finished)
 
     raise(edit @charge, amount: prize.charge())

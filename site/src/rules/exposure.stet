@@ -26,10 +26,21 @@ pub type Exposure {
 
 pub fn Exposure.new() -> Exposure { Exposure {} }
 
+// Each failed try ends in a snap, so this is how many of them the picture shows.
+pub spec fn Exposure.snaps_shown(self) -> Int {
+  @traces.count(trace => trace.cause == :snap) + @ghosts.count(trace => trace.cause == :snap)
+}
+
 // Adds the tick that has just been played.
 pub fn Exposure.record(edit self, climb: Climb, events: [Event]) {
+  claim min(@snaps_shown(), 900)
+    == min(old @snaps_shown() + events.count(event => event is :snapped(_)), 900)
+
   tick = climb.ticks
-  for event in events {
+  for i, event in events {
+    invariant min(@snaps_shown(), 900)
+      == min(old @snaps_shown() + events[..i].count(done => done is :snapped(_)), 900)
+
     match event {
       :caught(prize) => @catches.push(prize)
       :jumped(points) => @traces.push(Trace { points, tick, cause: :jump })
@@ -45,6 +56,8 @@ pub fn Exposure.record(edit self, climb: Climb, events: [Event]) {
 }
 
 fn Exposure.abandon_above(edit self, height: F64) {
+  claim min(@snaps_shown(), 900) == min(old @snaps_shown(), 900)
+
   raise(edit @restarts)
   ghosts = @ghosts + @traces.filter(trace => trace.height() >= height)
   @ghosts = ghosts[max(ghosts.size - most_ghosts, 0)..]

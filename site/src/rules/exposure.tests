@@ -40,6 +40,19 @@ test "the first failed try is still in the picture after nineteen more" {
   expect exposure.ghosts.any(trace => trace.tick < 700)
 }
 
+test "after many tries, no half second of burning is missing from the picture" {
+  snaps = each(5, 12, 25)
+  var climb = Climb(hourglasses(), [])
+  exposure = expose(edit climb, none, now => now.snaps == snaps)
+  var lit_since = 0
+  for trace in (exposure.traces + exposure.ghosts).sorted_by(shown => shown.tick) {
+    expect trace.tick - lit_since <= 30
+    lit_since = if trace.cause == :snap { trace.tick + 70 } else { trace.tick }
+  }
+
+  expect lit_since == climb.ticks + 70
+}
+
 test "a catch is marked where the firefly was" {
   home = Vector(130.0, 180.0)
   var climb = Climb(ladder([(0.0, 170.0), (700.0, 170.0)]), [Firefly { home }])
