@@ -27,9 +27,9 @@ pub type Exposure {
 pub fn Exposure.new() -> Exposure { Exposure {} }
 
 // Each failed try ends in a snap, so this is how many of them the picture shows.
-pub spec fn Exposure.snaps_shown(self) -> Int {
-  @traces.count(trace => trace.cause == :snap) + @ghosts.count(trace => trace.cause == :snap)
-}
+pub spec fn Exposure.snaps_shown(self) -> Int { snaps_in(@traces) + snaps_in(@ghosts) }
+
+spec fn snaps_in(traces: [Trace]) -> Int { traces.count(trace => trace.cause == :snap) }
 
 // Adds the tick that has just been played.
 pub fn Exposure.record(edit self, climb: Climb, events: [Event]) {
@@ -59,9 +59,21 @@ fn Exposure.abandon_above(edit self, height: F64) {
   claim min(@snaps_shown(), 900) == min(old @snaps_shown(), 900)
 
   raise(edit @restarts)
-  ghosts = @ghosts + @traces.filter(trace => trace.height() >= height)
-  @ghosts = ghosts[max(ghosts.size - most_ghosts, 0)..]
-  @traces.retain(trace => trace.height() < height)
+  @ghosts = thinned(@ghosts + @traces.filter(trace => trace.height() >= height))
+  @traces.retain(trace => not (trace.height() >= height))
+}
+
+// When there's no room for all the ghosts, each try keeps its snap. The room that's left goes to
+// the roundest ticks, as if the shutter opened half as often, and then half as often again.
+fn thinned(ghosts: [Trace]) -> List<Trace> {
+  claim result.size == min(ghosts.size, most_ghosts)
+  claim snaps_in(result) == min(snaps_in(ghosts), most_ghosts)
+
+  snaps = ghosts.filter(trace => trace.cause == :snap)
+  if snaps.size >= most_ghosts { return snaps[..most_ghosts] }
+  others =
+    ghosts.filter(trace => trace.cause != :snap).sorted_by(trace => -trace.tick.trailing_zeros())
+  others[..min(others.size, most_ghosts - snaps.size)] + snaps
 }
 
 pub fn Trace.height(self) -> F64 { min(@points[0].y, @points[@points.size - 1].y) }
