@@ -1,7 +1,18 @@
 import test_tabs { css, role }
 import ./playing { start }
+import ./rules/path { Segment }
+import ./watching { Watch }
 
 with test_tabs
+
+test "the gauges don't hide a firefly on a small phone that's on its side" {
+  set_time_limit(5m)
+  var watch = Watch(:cellar)
+  firefly = copy watch.twin.climb.fireflies[3].home
+  watch.play_until(spark => spark.highest > firefly.y - 150.0)
+  watch.resize(568, 320)
+  expect not watch.is_covered(Segment { from: firefly, to: firefly })
+}
 
 test "a long hint keeps clear of the arc and of the other panels, whatever the window's shape" {
   set_time_limit(2m)

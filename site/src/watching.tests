@@ -13,6 +13,7 @@ pub type Watch {
   pub readonly twin: Ascent,
   blowing: Side? = none,
   frame_ticks: Int = 5,
+  window: Vector = Vector(640.0, 385.0),
 }
 
 pub fn Watch.new(level: Level) -> Watch { Watch { tab: start(level), twin: Ascent(level) } }
@@ -56,9 +57,15 @@ pub fn Watch.show_every_tick(edit self) {
   @frame_ticks = 1
 }
 
-// The test's window shows the tower at half size, with the camera's height 30% of the way up.
+pub fn Watch.resize(edit self, width: Int, height: Int) {
+  @tab.resize(width, height)
+  @window = Vector(F64(width), F64(height))
+}
+
+// The window's shorter side shows 770 of the tower, with the camera's height 30% of the way up.
 pub fn Watch.pixel_of(self, place: Vector) -> Vector {
-  Vector(320.0 + place.x / 2.0, 0.7 * 385.0 - (place.y - @twin.focus) / 2.0)
+  scale = min(@window.x, @window.y) / 770.0
+  Vector(0.5 * @window.x + place.x * scale, 0.7 * @window.y - (place.y - @twin.focus) * scale)
 }
 
 pub fn Watch.color_at(self, place: Vector) -> TestColor {

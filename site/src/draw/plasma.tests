@@ -50,8 +50,10 @@ test "a shortcut across a loop shows in every tick of its warning" {
 
 test "a shortcut that's far below the feet, at a glass post, isn't hidden by the hint" {
   set_time_limit(10m)
+  (width, height) = each((640, 385), (320, 454))
   var watch = Watch(:gallery)
   watch.blow_until(none, 840)
+  watch.resize(width, height)
   watch.blow(:left)
   expect ticks_of_warning(edit watch) == whole_warning
 }
