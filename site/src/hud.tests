@@ -1,4 +1,4 @@
-import test_tabs { css, role }
+import test_tabs { BoundingBox, css, role }
 import ./playing { start }
 import ./rules/path { Segment }
 import ./watching { Watch }
@@ -14,19 +14,35 @@ test "the gauges don't hide a firefly on a small phone that's on its side" {
   expect not watch.is_covered(Segment { from: firefly, to: firefly })
 }
 
-test "a long hint keeps clear of the arc and of the other panels, whatever the window's shape" {
-  set_time_limit(2m)
-  tab = start(:stair)
-  for (width, height) in [
-    (360, 680), (667, 375), (844, 390), (760, 600), (1200, 560), (900, 641), (1280, 800),
-  ] {
-    tab.resize(width, height)
-    box = tab.bounding_box(role(:status))
+// Wherever the arc or a glimmer can show. That's from wall to wall, and from the window's bottom to
+// half of the arc's reach above the camera's height.
+fn playing_field(width: F64, height: F64) -> BoundingBox {
+  scale = min(width, height) / 770.0
+  top = 0.7 * height - 340.0 * scale
+  BoundingBox { x: 0.5 * width - 360.0 * scale, y: top, width: 720.0 * scale, height: height - top }
+}
 
-    // Shortcuts glimmer from about 140 below the camera's height to 240 above it.
-    (camera, scale) = (0.7 * F64(height), F64(min(width, height)) / 770.0)
-    expect box.y > camera + 140.0 * scale or box.y + box.height < camera - 240.0 * scale
-    expect tab.bounding_boxes(css(".hud, .corner, .bellows, #plate"))
-      .all(panel => not panel.overlaps(box))
+const widths = [320, 360, 375, 480, 568, 667, 760, 844, 900, 1024, 1200, 1280, 1920]
+const heights = [320, 375, 390, 454, 560, 600, 641, 680, 800, 1080]
+
+test "the panels keep clear of the arc and of each other, whatever the window's shape" {
+  set_time_limit(5m)
+
+  // This tower begins with one of the longest hints.
+  tab = start(:stair)
+  for width in widths {
+    for height in heights.filter(other => max(width, other) >= 450) {
+      tab.resize(width, height)
+      expect tab.is_visible(role(:status))
+      field = playing_field(F64(width), F64(height))
+      expect tab.bounding_boxes(css(".hud, .showing, .corner, #plate"))
+        .all(panel => not panel.overlaps(field))
+      expect are_apart(tab.bounding_boxes(css(".hud, .showing, .bellows, #plate")))
+      expect are_apart(tab.bounding_boxes(css(".tally div, .gauge, .showing, .corner")))
+    }
   }
+}
+
+fn are_apart(boxes: [BoundingBox]) -> Bool {
+  boxes.all(box => boxes.count(other => other.overlaps(box)) == 1)
 }
