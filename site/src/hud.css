@@ -1,10 +1,19 @@
-.hud, footer { position: absolute; pointer-events: none; user-select: none }
+.readouts, footer { position: absolute; pointer-events: none; user-select: none }
+
+/* A snagged arc can glimmer right down to the window's bottom, so the hint goes at the top. */
+.readouts {
+  inset: 0 0 auto;
+
+  /* The tower is 720 wide, and a wide window shows 770 of its height. */
+  --beside-tower: calc(50vw - 50dvh * 720 / 770);
+}
 
 .hud {
-  inset: 1rem auto auto 1rem;
+  position: absolute;
+  inset: 0.5rem auto auto 0.5rem;
   display: grid;
   gap: 0.8rem;
-  width: 12rem;
+  width: min(var(--beside-tower) - 0.6rem, 12rem);
   padding: 0.9rem 1rem 1.1rem;
   border: 1px solid var(--rim);
   border-radius: 0.5rem;
@@ -35,9 +44,12 @@ dd { margin: 0; font-size: 1.3rem; line-height: 1.1; font-variant-numeric: linin
 
 .straining [role="meter"] { box-shadow: 0 0 0 1px #ff8f86, 0 0 1rem #ff4a3d }
 
-footer { inset: auto 1rem 1rem; display: flex; align-items: end; justify-content: space-between; gap: 0.6rem }
+footer { inset: auto 1rem 1rem; display: flex; justify-content: space-between }
 
 p.showing {
+  width: fit-content;
+  max-width: min(100% - 2 * min(var(--beside-tower), 13rem), 100% - 12rem);
+  margin: 0.5rem auto 0;
   padding: 0.55rem 1rem;
   border: 1px solid var(--rim);
   border-radius: 0.5rem;
@@ -63,16 +75,35 @@ p.showing {
 
 .blowing { border-color: #8fdcff; color: #fff; box-shadow: 0 0 1.2rem #3dcfff88 }
 
-@media (orientation: portrait) {
-  .hud { inset: 0 0 auto; gap: 0.1rem; width: auto; padding: 0.6rem 1rem 0.7rem; border-width: 0 0 1px; border-radius: 0 }
-  h1 { display: none }
-  .tally { column-gap: 1rem }
-  .tally div:first-child { flex-basis: auto }
-  .tally div:first-child dd { font-size: 1.3rem }
-  p.showing { font-size: 0.95rem }
+/* In a small window, everything shrinks. */
+@media (max-height: 40rem), (max-width: 56rem) {
+  .hud { gap: 0.4rem; padding: 0.4rem }
+  h1 { font-size: 0.8rem }
+  .hud .tally { gap: 0.25rem 1rem }
+  .hud .tally div dd, .hud .tally div:first-child dd { font-size: 1.1rem }
+  .hud dt, .gauge span { font-size: 0.65rem; letter-spacing: 0.06em }
+  p.showing { padding: 0.25rem 0.6rem; font-size: 0.9rem }
 }
 
-/* In a low window, a hint at the bottom would hide a shortcut that glimmers below the arc's feet. */
-@media (orientation: landscape) and (max-height: 40rem), (orientation: landscape) and (max-width: 56rem) {
-  p.showing { position: fixed; inset: 0.75rem 6.75rem auto 13.6rem; width: fit-content; margin: 0 auto; font-size: 0.95rem }
+/* With no room beside the tower, the gauges make a bar across the top. */
+@media (max-aspect-ratio: 7/5) {
+  .hud {
+    position: static;
+    display: flex;
+    flex-wrap: wrap;
+    align-items: center;
+    gap: 0.1rem 1.5rem;
+    width: auto;
+    min-height: 3.1rem;
+    padding: 0.3rem 6.25rem 0.3rem 1rem;
+    border-width: 0 0 1px;
+    border-radius: 0;
+  }
+
+  h1 { display: none }
+  .hud .tally div:first-child { flex-basis: auto }
+  .hud .tally div dd, .hud .tally div:first-child dd { font-size: 1.1rem }
+  .gauge { display: flex; flex: 1 8rem; align-items: center; gap: 0.5rem }
+  [role="meter"] { flex: 1; margin: 0 }
+  p.showing { max-width: calc(100% - 1rem); margin-top: 0.25rem }
 }

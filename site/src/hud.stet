@@ -24,19 +24,21 @@ live hint = if @is_lit {
 }
 
 pub view Hud() {
-  <section class="hud">
-    <h1>"{@level.numeral} · {@level.title}"</h1>
-    <Tally/>
-    <div class="gauge" class.straining={@percent >= danger_percent}>
-      <span id="length-label">"Length"</span>
-      <div role="meter" aria-labelledby="length-label" aria-valuenow={@percent}>
-        <div style.width="{100 - @percent}%"></div>
+  <div class="readouts">
+    <section class="hud">
+      <h1>"{@level.numeral} · {@level.title}"</h1>
+      <Tally/>
+      <div class="gauge" class.straining={@percent >= danger_percent}>
+        <span id="length-label">"Length"</span>
+        <div role="meter" aria-labelledby="length-label" aria-valuenow={@percent}>
+          <div style.width="{100 - @percent}%"></div>
+        </div>
       </div>
-    </div>
-  </section>
+    </section>
+    <p role="status" class.showing={not @hint.is_empty()}>{@hint}</p>
+  </div>
   <footer>
     <Bellows side={:left}/>
-    <p role="status" class.showing={not @hint.is_empty()}>{@hint}</p>
     <Bellows side={:right}/>
   </footer>
 }
