@@ -98,6 +98,15 @@ test "a pause stops the arc, and lets go of the keys" {
   expect tab.count(css(".blowing")) == 0
 }
 
+test "the climb stays paused while Escape is held down" {
+  set_time_limit(2m)
+  tab = start(:cellar)
+  wait(250ms)
+  tab.key_down("escape")
+  tab.key_repeat("escape")
+  expect tab.is_visible("Resume")
+}
+
 test "leaving the tab pauses the climb" {
   tab = start(:cellar)
   tab.hide()
