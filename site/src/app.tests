@@ -1,4 +1,4 @@
-import test_tabs { css, role, wait }
+import test_tabs { BrowserTab, css, role, wait }
 import ./playing { hold, length_percent, open_game, start, tally }
 
 with test_tabs
@@ -105,6 +105,27 @@ test "the climb stays paused while Escape is held down" {
   tab.key_down("escape")
   tab.key_repeat("escape")
   expect tab.is_visible("Resume")
+}
+
+// Whether the game is paused, and whether it's muted.
+fn switches(tab: BrowserTab) -> (Bool, Bool) {
+  (tab.is_visible("Resume"), tab.count(css("[aria-pressed=true]")) == 1)
+}
+
+test "a key that switches something does so once for each press, however long it's held" {
+  set_time_limit(2m)
+  key = each("p", "m", "escape")
+  tab = start(:cellar)
+  wait(250ms)
+  for is_on in [true, false, true] {
+    tab.key_down(key)
+    for _ in 0..4 {
+      expect switches(tab) == (is_on and key != "m", is_on and key == "m")
+      tab.key_repeat(key)
+    }
+
+    tab.key_up(key)
+  }
 }
 
 test "leaving the tab pauses the climb" {
