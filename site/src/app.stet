@@ -57,7 +57,7 @@ view Page() {
 }
 
 view PauseMenu() {
-  <dialog.Dialog aria-label="Paused" on.close={game.resume()} on.keydown={run_shortcut(event)}>
+  <dialog.Dialog aria-label="Paused" on.close={game.resume()} on.keydown={press_menu_key(event)}>
     <div class="stack">
       <h2>"Paused"</h2>
       <button class="primary" autofocus on.click={game.resume()}>"Resume"</button>
@@ -79,6 +79,13 @@ fn press_key(event: KeyEvent) {
     event.prevent_default()
     game.pause()
   }
+}
+
+fn press_menu_key(event: KeyEvent) {
+  run_shortcut(event)
+
+  // The Escape that opened the menu may still be down, and its repeats would close it.
+  if event.key == "Escape" and event.repeat { event.prevent_default() }
 }
 
 fn run_shortcut(event: KeyEvent) {
