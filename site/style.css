@@ -20,8 +20,9 @@ main { position: fixed; inset: 0; overflow: hidden; outline: none; color: #ece7f
 
 .corner { position: absolute; inset: 0.75rem 1rem auto auto; display: flex; gap: 0.4rem }
 
-button:not(.primary, .plain) { border: 1px solid var(--rim); background: var(--panel) }
-button:not(.primary, .plain):hover { border-color: var(--brass) }
+/* Stet's notices are outside main, and have colors of their own. */
+:where(main) button:not(.primary, .plain) { border: 1px solid var(--rim); background: var(--panel) }
+:where(main) button:not(.primary, .plain):hover { border-color: var(--brass) }
 
 dialog { width: 20rem; border: 1px solid var(--rim); background: #15111f }
 dialog .stack { --gap: 0.6rem }
