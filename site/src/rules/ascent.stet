@@ -36,6 +36,14 @@ pub fn Ascent.tick(edit self, blowing: Side?) -> List<Event> {
   claim Spark.tick.calls.size == if old @climb.is_finished() { 0 } else { 1 }
   claim @level == old @level
 
+  // Nothing else moves or replaces it, so its rules hold for the arc that the player sees.
+  spec before = old @climb.spark
+  claim if old @climb.is_finished() {
+    identical(@climb.spark, before)
+  } else {
+    identical(@climb.spark, before.after_tick(@climb.breath))
+  }
+
   raise(edit @clock)
   for edit flash in @flashes { raise(edit flash.age) }
   @flashes.retain(flash => flash.age < flash_ticks)

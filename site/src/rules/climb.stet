@@ -68,6 +68,9 @@ pub fn Climb.summary(self) -> Text {
 }
 
 pub fn Climb.tick(edit self, blowing: Side?) -> List<Event> {
+  // The arc changes only by its own rules.
+  claim old @is_finished() or identical(@spark, (old @spark).after_tick(@breath))
+
   // Not even a snap sets a caught firefly free.
   claim @fireflies.size == old @fireflies.size
   claim every i, before in old @fireflies {

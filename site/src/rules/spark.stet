@@ -95,11 +95,12 @@ pub fn Spark.tick(edit self, breath: F64) -> Move {
   claim (result == :struck) == (old @dark_ticks == 1)
   claim if result == :waited { identical(@arc, old @arc) }
 
-  // The new arc is at the highest narrow gap that has been passed.
+  // The new arc is struck across the highest narrow gap that has been passed.
   claim if result == :struck {
     @tower.is_highest_gap_passed(@arc.left.height, old @highest)
       and @arc.left.branch is none
       and @arc.right == @arc.left
+      and identical(@arc, struck_at(@tower, @arc.left.height))
   }
 
   // Progress is never lost, and never counted before both feet have made it.
@@ -130,6 +131,12 @@ pub fn Spark.tick(edit self, breath: F64) -> Move {
   }
 
   @climb(breath)
+}
+
+pub spec fn Spark.after_tick(self, breath: F64) -> Spark {
+  var next = copy self
+  _ = next.tick(breath)
+  next
 }
 
 fn Spark.climb(edit self, breath: F64) -> Move {
