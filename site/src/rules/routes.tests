@@ -19,3 +19,26 @@ test "only the first tower can be climbed by doing nothing" {
     expect ascent.is_over() == (level == :cellar)
   }
 }
+
+// Blows in uneven puffs for 3000 ticks. It gives the ticks of the jumps and snaps, and the charge.
+fn puffed_climb(level: Level) -> (List<Int>, List<Int>, Int) {
+  var ascent = Ascent(level), jumps = List<Int>(), snaps = List<Int>()
+  puffs: List<Side?> = [Side.right, none, Side.left, Side.left, none, Side.right, none]
+  while ascent.clock < 3000 {
+    for event in ascent.tick(puffs[ascent.clock / 67 % puffs.size]) {
+      if event is :jumped(_) { jumps.push(ascent.clock) }
+      if event is :snapped(_) { snaps.push(ascent.clock) }
+    }
+  }
+
+  (jumps, snaps, ascent.climb.charge)
+}
+
+// These were recorded from the game, so that a change to how it looks can't change how it plays.
+test "the same blowing always gives the same jumps, snaps and charge" {
+  expect puffed_climb(:cellar) == ([], [251, 691, 1159, 1628, 2097, 2566], 30)
+  expect puffed_climb(:stair) == ([682, 948, 1006], [235, 1330, 1801, 2270, 2739], 30)
+  expect puffed_climb(:loft) == ([521], [683, 1078, 1591, 2023, 2521, 2965], 60)
+  expect puffed_climb(:gallery) == ([], [246, 690, 1161, 1629, 2098, 2567], 30)
+  expect puffed_climb(:spire) == ([], [261, 715, 1184, 1653, 2122, 2591], 50)
+}
