@@ -62,10 +62,20 @@ pub fn Watch.resize(edit self, width: Int, height: Int) {
   @window = Vector(F64(width), F64(height))
 }
 
+// Drawing is most of a test's time, so this is for a long stretch in which it doesn't look.
+pub fn Watch.look_away(edit self) { @resize(160, 100) }
+
 // The window's shorter side shows 770 of the tower, with the camera's height 30% of the way up.
 pub fn Watch.pixel_of(self, place: Vector) -> Vector {
   scale = min(@window.x, @window.y) / 770.0
   Vector(0.5 * @window.x + place.x * scale, 0.7 * @window.y - (place.y - @twin.focus) * scale)
+}
+
+pub fn Watch.is_in_view(self, place: Vector) -> Bool {
+  pixel = @pixel_of(place)
+  0.0 < pixel.x < @window.x
+    and 0.0 < pixel.y < @window.y
+    and not @is_covered(Segment { from: place, to: place })
 }
 
 pub fn Watch.color_at(self, place: Vector) -> TestColor {
