@@ -24,6 +24,10 @@ pub type Ascent {
 }
   // The picture shows every failed try, up to 900 of them.
   claim min(@exposure.snaps_shown(), 900) == min(@climb.snaps, 900)
+  // For the last 15 ticks of the dark, the camera is on the gap where the arc will be struck.
+  claim if 0 < @climb.spark.dark_ticks <= 15 {
+    @climb.spark.tower.is_highest_gap_passed(@focus, @climb.spark.highest)
+  }
 
 pub fn Ascent.new(level: Level) -> Ascent { Ascent { level, climb: stack(level.floors()) } }
 
@@ -42,6 +46,12 @@ pub fn Ascent.tick(edit self, blowing: Side?) -> List<Event> {
     identical(@climb.spark, before)
   } else {
     identical(@climb.spark, before.after_tick(@climb.breath))
+  }
+
+  // The camera stays on a snap for 20 ticks, and is level with both feet as a new arc is struck.
+  claim if before.dark_ticks > 50 { identical(@focus, old @focus) }
+  claim if not before.is_lit() and @climb.spark.is_lit() {
+    @focus == @climb.spark.arc.left.height and @focus == @climb.spark.arc.right.height
   }
 
   raise(edit @clock)

@@ -1,0 +1,30 @@
+import ./routes { route_breath }
+
+// The widest window shows 231 below the camera's height, and no panel covers the 340 above it.
+fn is_in_view(ascent: Ascent, height: F64) -> Bool { -200.0 < height - ascent.focus < 340.0 }
+
+test "wherever the arc snaps, the snap is seen, then the gap, and then the new arc" (
+  level: Level,
+  route_beats: u8,
+  side: Side,
+) {
+  set_time_limit(10m)
+  var ascent = Ascent(level)
+  while ascent.climb.snaps == 0 {
+    if ascent.climb.is_finished() { return }
+    is_on_route = ascent.clock < 20 * Int(route_beats)
+    _ = ascent.tick(if is_on_route { route_breath(level, ascent.clock) } else { side })
+  }
+
+  snap = ascent.climb.spark.arc.height()
+  gap = ascent.climb.spark.tower.gap_passed(ascent.climb.spark.highest)
+  for since in 0..90 {
+    if since <= 20 { expect is_in_view(ascent, snap) }
+    if since >= 55 { expect is_in_view(ascent, gap) }
+    if since >= 70 {
+      expect ascent.climb.spark.points().all(point => is_in_view(ascent, point.y))
+    }
+
+    _ = ascent.tick(side)
+  }
+}
