@@ -4,11 +4,16 @@ import ./counting { count_overflowed, raise }
 import ./exposure { Exposure }
 import ./floor { stack }
 import ./levels { Level }
-import ./spark { Spark }
+import ./spark { Spark, relight_ticks }
 import ./vector { Side }
 
 // How long an event's flash lasts.
 pub const flash_ticks = 100
+
+// The camera spends the start of the dark on the snap, and its end on the gap.
+const snap_view_ticks = 20
+const gap_view_ticks = 15
+const glide_ticks = relight_ticks - snap_view_ticks - gap_view_ticks
 
 pub data Flash { event: Event, age: Int = 0 }
 
@@ -19,7 +24,7 @@ pub type Ascent {
   pub readonly flashes: List<Flash> = [],
   // Unlike the climb's own count of ticks, this runs on at the top.
   pub readonly clock: Int = 0,
-  // The height that the camera is looking at, which trails the arc's.
+  // The height that the camera is looking at.
   pub readonly focus: F64 = 0.0,
 }
   // The picture shows every failed try, up to 900 of them.
@@ -57,13 +62,29 @@ pub fn Ascent.tick(edit self, blowing: Side?) -> List<Event> {
   raise(edit @clock)
   for edit flash in @flashes { raise(edit flash.age) }
   @flashes.retain(flash => flash.age < flash_ticks)
-  @focus += (@climb.spark.arc.height() - @focus) * 0.08
+  @focus = next_focus(@focus, @climb.spark)
   if @climb.is_finished() { return [] }
 
   events = @climb.tick(blowing)
   @exposure.record(@climb, events)
   for event in events { @flashes.push(Flash { event }) }
   events
+}
+
+// The camera trails a lit arc. In the dark, it glides from the snap to the gap.
+fn next_focus(focus: F64, spark: Spark) -> F64 {
+  if spark.is_lit() { return focus + (spark.arc.height() - focus) * 0.08 }
+  ticks_to_go = spark.dark_ticks - gap_view_ticks
+  if ticks_to_go > glide_ticks { return focus }
+  gap = spark.tower.gap_passed(spark.highest)
+  if ticks_to_go <= 1 { return gap }
+  gap + (focus - gap) * way_left(ticks_to_go - 1) / way_left(ticks_to_go)
+}
+
+// The share of the glide's distance that's still to go. It starts and ends gently.
+fn way_left(ticks_to_go: Int) -> F64 {
+  time = F64(ticks_to_go) / F64(glide_ticks)
+  time * time * (3.0 - 2.0 * time)
 }
 
 // Whether the arc has reached the top, and the lightning there has died away.
