@@ -1,4 +1,4 @@
-import test_tabs { BrowserTab, css, role, wait }
+import test_tabs { BrowserTab, css, open_blank_tab, role, wait }
 import ./playing { hold, length_percent, open_game, start, tally }
 
 with test_tabs
@@ -126,6 +126,37 @@ test "a key that switches something does so once for each press, however long it
 
     tab.key_up(key)
   }
+}
+
+fn start_on_phone() -> BrowserTab {
+  tab = open_blank_tab()
+  tab.add_touch_screen()
+  tab.resize(390, 800)
+  tab.set_frame_rate(12)
+  tab.visit("/")
+  tab.tap(css("#tower-cellar"))
+  tab
+}
+
+test "a second finger mutes and pauses while the first is blowing" {
+  set_time_limit(2m)
+  tab = start_on_phone()
+  tab.finger_down(css("#stage"), 300.0, 700.0)
+  tab.finger_down("Mute", 15.0, 15.0, finger: 2)
+  tab.finger_up(finger: 2)
+  wait(500ms)
+  expect switches(tab) == (false, true) and tab.texts(css(".blowing")) == ["→"]
+  tab.finger_down("Pause", 15.0, 15.0, finger: 2)
+  tab.finger_up(finger: 2)
+  expect switches(tab) == (true, true)
+  tab.finger_up()
+  wait(500ms)
+  expect switches(tab) == (true, true)
+
+  tab.tap("Resume")
+  tab.tap("Mute")
+  wait(500ms)
+  expect switches(tab) == (false, false)
 }
 
 test "leaving the tab pauses the climb" {
