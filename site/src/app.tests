@@ -159,6 +159,40 @@ test "a second finger mutes and pauses while the first is blowing" {
   expect switches(tab) == (false, false)
 }
 
+// P and p are a finger going down on the button and lifting, and B and b are one that blows. With
+// s, the finger on the button slides off it. C is a mouse's click, and E is the Enter key.
+fn act_out(tab: BrowserTab, button: Str, steps: Str) {
+  for step in steps.bytes {
+    match step {
+      'P' => tab.finger_down(button, 15.0, 15.0)
+      's' => tab.finger_move(button, 15.0, 150.0)
+      'p' => tab.finger_up()
+      'B' => tab.finger_down(css("#stage"), 300.0, 400.0, finger: 2)
+      'b' => tab.finger_up(finger: 2)
+      'C' => tab.click(button)
+      'E' => tab.press_in(button, "enter")
+      else => panic("there's no such step")
+    }
+  }
+
+  wait(500ms)
+}
+
+test "Mute and Pause act once for a press, whatever another finger does meanwhile" {
+  set_time_limit(5m)
+  button = each("Mute", "Pause")
+  tab = start_on_phone()
+  for steps in ["Pp", "C", "E", "BPpb", "BPbp", "PBpb", "PBbp", "BCb", "BEb", "Psp", "BPspb"] {
+    act_out(tab, button, steps)
+    acts = not steps.has('s')
+    expect (steps, switches(tab))
+      == (steps, (acts and button == "Pause", acts and button == "Mute"))
+    if acts {
+      tab.press(if button == "Pause" { "p" } else { "m" })
+    }
+  }
+}
+
 test "leaving the tab pauses the climb" {
   tab = start(:cellar)
   tab.hide()
