@@ -10,6 +10,7 @@ import ./plate { Plate }
 import ./rules/spark { Spark }
 import ./sound
 import ./stage { Stage }
+import ./tap_button { TapButton }
 import ./title { Title }
 
 // Only the stage's frames move the arc.
@@ -38,18 +39,11 @@ view Page() {
       :finished => <Darkroom/>
     }
     <div class="corner">
-      <button
-        class="icon"
-        aria-label="Mute"
-        aria-pressed={sound.is_muted}
-        on.click={sound.toggle()}
-      >
+      <TapButton aria-label="Mute" aria-pressed={sound.is_muted} on.press={sound.toggle()}>
         if sound.is_muted { <Icon name={icons.volume_x}/> } else { <Icon name={icons.volume_2}/> }
-      </button>
+      </TapButton>
       if game.phase is :climbing | :paused {
-        <button class="icon" aria-label="Pause" on.click={game.pause()}>
-          <Icon name={icons.pause}/>
-        </button>
+        <TapButton aria-label="Pause" on.press={game.pause()}><Icon name={icons.pause}/></TapButton>
       }
     </div>
     if game.phase == :paused { <PauseMenu/> }
