@@ -46,3 +46,15 @@ test "the panels keep clear of the arc and of each other, whatever the window's 
 fn are_apart(boxes: [BoundingBox]) -> Bool {
   boxes.all(box => boxes.count(other => other.overlaps(box)) == 1)
 }
+
+test "the first tower's hints name the arc's spikes, and don't promise that a glimmer is taken" {
+  set_time_limit(5m)
+  var watch = Watch(:cellar)
+  watch.look_away()
+  watch.play_until(spark => spark.highest > 650.0)
+  expect watch.tab.texts(role(:status))
+    == ["An arc that grows spikes is about to snap. Let go, and it shortens."]
+  watch.play_until(spark => spark.highest > 1510.0)
+  expect watch.tab.texts(role(:status))
+    == ["The arc jumps if a green glimmer lasts. Letting go can put the glimmer out."]
+}

@@ -1,7 +1,8 @@
 import test_tabs { TestColor }
+import ../playing { length_percent }
 import ../rules/levels { Level }
 import ../rules/vector { Side }
-import ../watching { Watch }
+import ../watching { Watch, brightness }
 
 with test_tabs
 
@@ -97,6 +98,40 @@ test "the arc is blue while it's short, and red just before it snaps" {
   watch.play_until(spark => spark.strain() > 0.95)
   long = watch.color_at(beside_arc(watch.spark(), 24, 5.0))
   expect long.r > long.b + 50
+}
+
+// A spike is a shape, so this counts the places where the arc's edge is far brighter than it is
+// just beside them, on both sides of the arc, whatever its color.
+fn has_spikes(watch: Watch) -> Bool {
+  edges = [-9.0, 9.0].map(distance => {
+    List.filled_by(25, i => brightness(watch.color_at(beside_arc(watch.spark(), 12 + i, distance))))
+  })
+
+  var spikes = 0
+  for i in 1..24 {
+    if edges.all(edge => edge[i] > max(edge[i - 1], edge[i + 1]) + 100) { spikes += 1 }
+  }
+
+  spikes >= 4
+}
+
+test "an arc that's let go a quarter of a second after it grows spikes lives, and loses them" {
+  set_time_limit(5m)
+  var watch = Watch(:cellar)
+  watch.blow(:right)
+  watch.show_every_tick()
+  var spiked_ticks = 0
+  while spiked_ticks == 0 or length_percent(watch.tab) >= 75 {
+    watch.play_frame()
+    expect watch.twin.climb.snaps == 0
+    percent = length_percent(watch.tab)
+    if percent < 70 and watch.twin.clock % 10 != 0 { continue }
+    expect has_spikes(watch) == (percent >= 80)
+    if percent >= 80 { spiked_ticks += 1 }
+    if spiked_ticks > 15 { watch.blow(none) }
+  }
+
+  expect spiked_ticks > 15
 }
 
 // The side of a point that the arc's white core has crackled to, or none if it's about centered.
