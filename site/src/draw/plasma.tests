@@ -115,10 +115,9 @@ fn has_spikes(watch: Watch) -> Bool {
   spikes >= 4
 }
 
-test "an arc that's let go a quarter of a second after it grows spikes lives, and loses them" {
-  set_time_limit(5m)
-  var watch = Watch(:cellar)
-  watch.blow(:right)
+// Blows until a quarter of a second after the spikes show, and then rests until they've gone.
+fn heed_spikes(edit watch: Watch, side: Side) {
+  watch.blow(side)
   watch.show_every_tick()
   var spiked_ticks = 0
   while spiked_ticks == 0 or length_percent(watch.tab) >= 75 {
@@ -132,6 +131,16 @@ test "an arc that's let go a quarter of a second after it grows spikes lives, an
   }
 
   expect spiked_ticks > 15
+}
+
+test "the arc has spikes just while the gauge reads 80% or more, which is in time to let go" {
+  set_time_limit(10m)
+  (start, side, is_calm) =
+    each((0, Side.right, false), (190, Side.left, true), (650, Side.right, false))
+  var watch = Watch(:cellar)
+  watch.tab.set_reduced_motion(is_calm)
+  watch.blow_until(none, start)
+  heed_spikes(edit watch, side)
 }
 
 // The side of a point that the arc's white core has crackled to, or none if it's about centered.
