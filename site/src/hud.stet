@@ -4,18 +4,10 @@ import ./game
 import ./rules/floor { hint_at }
 import ./rules/vector { Side }
 
-// From this share of its reach, the arc's gauge warns that it's about to snap.
-const danger_percent = 80
-
 live level = game.ascent.level
 live floors = @level.floors()
 live is_lit = game.ascent.climb.spark.is_lit()
-
-live percent = if @is_lit {
-  (100.0 * game.ascent.climb.spark.strain()).to_int_clamped(0, 100)
-} else {
-  0
-}
+live percent = game.ascent.climb.spark.length_percent()
 
 live hint = if @is_lit {
   hint_at(@floors, game.ascent.climb.spark.arc.height())
@@ -28,7 +20,7 @@ pub view Hud() {
     <section class="hud">
       <h1>"{@level.numeral} · {@level.title}"</h1>
       <Tally/>
-      <div class="gauge" class.straining={@percent >= danger_percent}>
+      <div class="gauge" class.straining={game.ascent.climb.spark.is_straining()}>
         <span id="length-label">"Length"</span>
         <div role="meter" aria-labelledby="length-label" aria-valuenow={@percent}>
           <div style.width="{100 - @percent}%"></div>

@@ -3,7 +3,7 @@ import browser
 import ../rules/path
 import ../rules/spark { Spark, warning_ticks }
 import ../rules/vector { Vector }
-import ./ink { Pen, disc, glow, light, line, noise, outline, stroke }
+import ./ink { Pen, disc, fill, glow, light, line, noise, outline, stroke }
 
 pub const glimmer_hue = 145.0
 
@@ -14,9 +14,13 @@ pub fn strain_hue(strain: F64) -> F64 { 195.0 + 180.0 * min(strain, 1.0).pow(1.6
 pub fn crackled(points: [Vector], seed: Int, size: F64) -> List<Vector> {
   List.filled_by(points.size, i => {
     if i == 0 or i == points.size - 1 { return points[i] }
-    across = (points[i + 1] - points[i - 1]).unit().turned_left()
-    points[i] + across * (size * (noise(seed, i) + noise(seed + 1, i / 3) - 1.0))
+    points[i] + across(points, i) * (size * (noise(seed, i) + noise(seed + 1, i / 3) - 1.0))
   })
+}
+
+// The direction that's square to a line, at one of its inner points.
+fn across(points: [Vector], i: Int) -> Vector {
+  (points[i + 1] - points[i - 1]).unit().turned_left()
 }
 
 pub fn draw_bolt(pen: Pen, points: [Vector], hue: F64, strength: F64) {
@@ -34,6 +38,17 @@ pub fn draw_arc(pen: Pen, spark: Spark, seed: Int) {
   hue = strain_hue(strain)
   draw_bolt(pen, crackled(points, seed, 1.5 + 4.0 * strain), hue, 1.0)
   line(pen, crackled(points, seed + 7, 3.0 + 12.0 * strain), light(hue, 0.5, lightness: 78), 0.9)
+}
+
+// An arc that's close to snapping bristles like barbed wire.
+pub fn draw_spikes(pen: Pen, spark: Spark) {
+  if not spark.is_straining() { return }
+  points = spark.points()
+  for i in 3..points.size - 1 by 3 {
+    (tip, root) = (across(points, i) * 22.0, across(points, i).turned_left() * 4.5)
+    outline(pen, [points[i] + tip, points[i] + root, points[i] - tip, points[i] - root])
+    fill(pen, "#fff0e6")
+  }
 }
 
 pub fn draw_feet(pen: Pen, spark: Spark) {

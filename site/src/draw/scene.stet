@@ -9,7 +9,7 @@ import ./ink { Pen, glow }
 import ./machine { draw_coil, draw_globes }
 import ./masonry { draw_masonry, roof_under }
 import ./night { draw_night }
-import ./plasma { draw_arc, draw_feet, draw_glimmer, strain_hue }
+import ./plasma { draw_arc, draw_feet, draw_glimmer, draw_spikes, strain_hue }
 import ./traces { draw_warm_trail }
 import ./wires { draw_fork_arrows, draw_gaps, draw_wires }
 
@@ -34,6 +34,7 @@ pub fn draw_scene(pen: Pen, camera: Camera, ascent: Ascent, is_calm: Bool) {
   // Light adds up to white, so the glimmer is painted over it, to keep it green.
   pen.global_composite_operation = :source_over
   draw_glimmer(pen, spark, seed)
+  draw_spikes(pen, spark)
   pen.global_composite_operation = :lighter
   draw_feet(pen, spark)
 }

@@ -20,6 +20,25 @@ test "the chasm, the gale and the post each snap an arc that's left alone" {
   expect puff(each(chasm, gale, post), 0, 0).snaps == 1
 }
 
+test "letting go a quarter of a second after the warning saves the arc, all over the first tower" {
+  set_time_limit(5m)
+  (floor, side) = (each(vase, slalom, throat, throne), each(Side.left, Side.right))
+  var idle = stack([floor]), warnings = 0
+  while not idle.is_finished() {
+    var climb = copy idle
+    while not (climb.spark.is_straining() or climb.is_finished()) { _ = climb.tick(side) }
+    if climb.spark.is_straining() { warnings += 1 }
+    for tick in 0..120 {
+      _ = climb.tick(if tick < 15 { side } else { none })
+    }
+
+    expect climb.snaps == 0
+    for _ in 0..20 { _ = idle.tick(none) }
+  }
+
+  expect warnings > 0
+}
+
 test "leaning toward the inner branch crosses the chasm" {
   expect puff(chasm, each(72, 108, 144), 70).is_finished()
 }

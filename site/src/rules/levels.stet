@@ -19,9 +19,10 @@ pub fn Level.floors(self) -> List<Floor> {
   match self {
     :cellar => [
       vase.hinted("Blow right as the fireflies come near, and loop the arc round them."),
-      slalom.mirrored().hinted("An arc that turns red is about to snap. Let go, and it shortens."),
+      slalom.mirrored()
+        .hinted("An arc that grows spikes is about to snap. Let go, and it shortens."),
       throat.mirrored()
-        .hinted("A green glimmer is a shortcut through warm air. The arc is about to take it."),
+        .hinted("The arc jumps if a green glimmer lasts. Letting go can put the glimmer out."),
       throne.mirrored()
         .hinted("A queen has to be held for longer, so start your loop well below her."),
     ]

@@ -55,6 +55,14 @@ pub fn Spark.points(self) -> List<Vector> {
 // How much of its reach the arc is using. It snaps above 1.
 pub fn Spark.strain(self) -> F64 { path.length(@points()) / reach }
 
+// What the gauge reads.
+pub fn Spark.length_percent(self) -> Int {
+  if @is_lit() { (100.0 * @strain()).to_int_clamped(0, 100) } else { 0 }
+}
+
+// The gauge and the arc both warn of a snap from here, which leaves time to let go.
+pub fn Spark.is_straining(self) -> Bool { @length_percent() >= 80 }
+
 // The claims spell out the times that README.md promises, so that a changed constant breaks them.
 pub fn Spark.tick(edit self, breath: F64) -> Move {
   claim identical(@tower, old @tower)
