@@ -82,6 +82,37 @@ test "the right foot's jump back from a dead end shows in every tick of its warn
   expect ticks_of_warning_at_dead_end(:spire, 920, :right) == whole_warning
 }
 
+// Whether there's green beside the stretch that the jump would leave, and none beside the rest. It
+// looks between the spikes, and away from the glimmer's own glow.
+fn is_cut_off_marked(watch: Watch) -> Bool {
+  (spark, points) = (watch.spark(), watch.spark().points())
+  shortcut = spark.glimmer?.shortcut else return false
+  after = shortcut.reroute(spark.arc, spark.tower).points(spark.tower)
+  var marked = 0
+  for i in 4..45 by 3 {
+    if shortcut.line(points, spark.tower).distance_to(points[i]) < 45.0 { continue }
+    is_cut_off = after.all(kept => kept.distance_to(points[i]) > 10.0)
+    if is_green(watch.color_at(beside_arc(spark, i, 14.0))) != is_cut_off { return false }
+    if is_cut_off { marked += 1 }
+  }
+
+  marked >= 2
+}
+
+test "the stretch from a stranded foot to its trunk is marked in every tick of the glimmer" {
+  set_time_limit(10m)
+  var watch = Watch(:stair)
+  watch.look_away()
+  watch.follow_route_until(1650)
+  watch.resize(640, 385)
+  watch.show_every_tick()
+  for tick in 1659..=1705 {
+    watch.follow_route_until(tick)
+    expect watch.spark().tower.left.strands(watch.spark().arc.left) == (tick < 1705)
+    expect is_cut_off_marked(watch) == (tick < 1705)
+  }
+}
+
 // The place that's `distance` outside the arc's point number `i`.
 fn beside_arc(spark: Spark, i: Int, distance: F64) -> Vector {
   points = spark.points()
