@@ -22,7 +22,8 @@ fn is_glimmer_showing(watch: Watch) -> Bool {
   is_green_near(watch, span.from.toward(span.to, 0.5)) and not watch.is_covered(span)
 }
 
-// Plays up to the next jump, and counts the ticks in a row for which its shortcut showed before it.
+// Plays up to the next jump, and counts the ticks in a row before it for which both its shortcut
+// and the stretch that it cuts off showed.
 fn ticks_of_warning(edit watch: Watch) -> Int {
   watch.show_every_tick()
   var shown = 0
@@ -34,7 +35,7 @@ fn ticks_of_warning(edit watch: Watch) -> Int {
     }
 
     if watch.spark().glimmer?.ticks == 0 { shown = 0 }
-    shown = if is_glimmer_showing(watch) { shown + 1 } else { 0 }
+    shown = if is_glimmer_showing(watch) and is_cut_off_marked(watch) { shown + 1 } else { 0 }
   }
 }
 
