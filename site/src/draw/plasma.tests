@@ -128,7 +128,7 @@ test "the arc is blue while it's short, and red just before it snaps" {
   expect short.b > short.r + 50
   watch.blow(:left)
   watch.play_until(spark => spark.strain() > 0.95)
-  long = watch.color_at(beside_arc(watch.spark(), 24, 5.0))
+  long = watch.color_at(beside_arc(watch.spark(), 25, 5.0))  // This is between two spikes.
   expect long.r > long.b + 50
 }
 
