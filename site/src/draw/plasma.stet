@@ -1,8 +1,9 @@
 // The arc itself, and the glimmer of a shortcut.
 import browser
 import ../rules/path
+import ../rules/shortcut { Shortcut }
 import ../rules/spark { Spark, warning_ticks }
-import ../rules/vector { Vector }
+import ../rules/vector { Side, Vector }
 import ./ink { Pen, disc, fill, glow, light, line, noise, outline, stroke }
 
 pub const glimmer_hue = 145.0
@@ -18,9 +19,9 @@ pub fn crackled(points: [Vector], seed: Int, size: F64) -> List<Vector> {
   })
 }
 
-// The direction that's square to a line, at one of its inner points.
+// The direction that's square to a line, at one of its points.
 fn across(points: [Vector], i: Int) -> Vector {
-  (points[i + 1] - points[i - 1]).unit().turned_left()
+  (points[min(i + 1, points.size - 1)] - points[max(i - 1, 0)]).unit().turned_left()
 }
 
 pub fn draw_bolt(pen: Pen, points: [Vector], hue: F64, strength: F64) {
@@ -64,6 +65,7 @@ pub fn draw_feet(pen: Pen, spark: Spark) {
 pub fn draw_glimmer(pen: Pen, spark: Spark, seed: Int) {
   glimmer = spark.glimmer else return
   ripeness = min(F64(glimmer.ticks) / F64(warning_ticks), 1.0)
+  draw_cut_off(pen, spark.points(), glimmer.shortcut)
   span = glimmer.shortcut.line(spark.points(), spark.tower)
   outline(pen, [span.from, span.to])
   stroke(pen, light(glimmer_hue, 0.1 + 0.1 * ripeness, lightness: 45), 28.0)
@@ -74,4 +76,14 @@ pub fn draw_glimmer(pen: Pen, spark: Spark, seed: Int) {
 
   // A jump back from a dead end is nearly a point, so this reaches past the arc's halo.
   for end in [span.from, span.to] { glow(pen, end, 36.0 + 12.0 * ripeness, glimmer_hue, 0.8) }
+}
+
+// A green line down each side of the stretch that the jump would cut off. Between them, the arc
+// keeps its own color.
+fn draw_cut_off(pen: Pen, points: [Vector], shortcut: Shortcut) {
+  (first, last) = shortcut.cut_off()
+  for side in Side.all {
+    edge = List.filled_by(points.size, i => points[i] + across(points, i) * (side.sign * 14.0))
+    line(pen, edge[first..=last], light(glimmer_hue, 0.85, lightness: 45), 4.5)
+  }
 }

@@ -91,9 +91,10 @@ fn is_cut_off_marked(watch: Watch) -> Bool {
   after = shortcut.reroute(spark.arc, spark.tower).points(spark.tower)
   var marked = 0
   for i in 4..45 by 3 {
-    if shortcut.line(points, spark.tower).distance_to(points[i]) < 45.0 { continue }
+    if shortcut.line(points, spark.tower).distance_to(points[i]) < 30.0 { continue }
     is_cut_off = after.all(kept => kept.distance_to(points[i]) > 10.0)
-    if is_green(watch.color_at(beside_arc(spark, i, 14.0))) != is_cut_off { return false }
+    is_marked = [14.0, -14.0].any(out => is_green(watch.color_at(beside_arc(spark, i, out))))
+    if is_marked != is_cut_off { return false }
     if is_cut_off { marked += 1 }
   }
 

@@ -36,6 +36,13 @@ fn End.place(self, points: [Vector], trunk: Wire) -> Vector {
   }
 }
 
+// The first and last points of the stretch of arc that the shortcut would replace.
+pub fn Shortcut.cut_off(self) -> (PointIndex, PointIndex) {
+  first = if @from is :point(index) { index } else { 0 }
+  last = if @to is :point(index) { index } else { bead_count + 1 }
+  (first, last)
+}
+
 // The arc as it would be after taking the shortcut, or none if that's no better or is blocked.
 // Every jump goes through here, so the search below is free to suggest anything.
 pub fn Shortcut.improve(self, arc: Arc, tower: Tower, air: Air) -> Arc? {
@@ -88,8 +95,7 @@ pub fn best_shortcut(arc: Arc, tower: Tower, air: Air) -> Shortcut? {
     tower.left.strands(arc.left),
     tower.right.strands(arc.right),
   ) {
-    first = if shortcut.from is :point(index) { index } else { 0 }
-    last = if shortcut.to is :point(index) { index } else { points.size - 1 }
+    (first, last) = shortcut.cut_off()
     bypassed = totals[last] - totals[first]
     line = shortcut.line(points, tower)
 
