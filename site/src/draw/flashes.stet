@@ -17,7 +17,7 @@ pub fn draw_flash(pen: Pen, camera: Camera, flash: Flash, spark: Spark, seed: In
   match flash.event {
     :caught(prize) => {
       draw_burst(pen, prize.place, firefly_hue, age)
-      draw_winnings(pen, camera, prize, age)
+      if flash.score_place() is some(place) { draw_winnings(pen, camera, prize, place, age) }
     }
     :jumped(points) => {
       smoke = crackled(points, 1, 3.0 + 30.0 * age).map(point => point + Vector(0.0, 120.0 * age))
@@ -43,8 +43,8 @@ fn draw_burst(pen: Pen, center: Vector, hue: F64, age: F64) {
   }
 }
 
-fn draw_winnings(pen: Pen, camera: Camera, prize: Catch, age: F64) {
-  pixel = camera.pixel_of(prize.place + Vector(0.0, 14.0 + 70.0 * age))
+fn draw_winnings(pen: Pen, camera: Camera, prize: Catch, place: Vector, age: F64) {
+  pixel = camera.pixel_of(place)
   pen.save()
   pen.reset_transform()
   pen.font = "bold {(26.0 * camera.scale).to_fixed(0)}px Georgia, serif"

@@ -5,7 +5,7 @@ import ./exposure { Exposure }
 import ./floor { stack }
 import ./levels { Level }
 import ./spark { Spark, relight_ticks }
-import ./vector { Side }
+import ./vector { Side, Vector }
 
 // How long an event's flash lasts.
 pub const flash_ticks = 100
@@ -16,6 +16,12 @@ const gap_view_ticks = 15
 const glide_ticks = relight_ticks - snap_view_ticks - gap_view_ticks
 
 pub data Flash { event: Event, age: Int = 0 }
+
+// Where a catch's score is printed. It floats up as it fades.
+pub fn Flash.score_place(self) -> Vector? {
+  :caught(prize) = @event else return none
+  prize.place + Vector(0.0, 14.0 + 0.7 * F64(@age))
+}
 
 pub type Ascent {
   pub readonly level: Level,

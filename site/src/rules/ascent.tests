@@ -28,3 +28,20 @@ test "wherever the arc snaps, the snap is seen, then the gap, and then the new a
     _ = ascent.tick(side)
   }
 }
+
+// A score's letters are 26 tall, and "+150" is about 72 wide.
+fn are_scores_apart(flashes: [Flash]) -> Bool {
+  places = flashes.filter_map(flash => flash.score_place())
+  places.all(a => places.count(b => (a.x - b.x).abs() < 72.0 and (a.y - b.y).abs() < 26.0) == 1)
+}
+
+test "the scores of the fourth tower's first three catches never overlap" {
+  var ascent = Ascent(:gallery), catch_ticks = List<Int>()
+  while ascent.clock < 345 {
+    events = ascent.tick(route_breath(:gallery, ascent.clock))
+    if events.any(event => event is :caught(_)) { catch_ticks.push(ascent.clock) }
+    expect are_scores_apart(ascent.flashes)
+  }
+
+  expect catch_ticks == [219, 230, 244]
+}
