@@ -1,3 +1,4 @@
+import ./climb { Catch }
 import ./routes { route_breath }
 
 // The widest window shows 231 below the camera's height, and no panel covers the 340 above it.
@@ -44,4 +45,17 @@ test "the scores of the fourth tower's first three catches never overlap" {
   }
 
   expect catch_ticks == [219, 230, 244]
+}
+
+test "scores stay apart, however close together in place and time their catches are" (
+  catches: List<(i8, i8, u8)>,
+) {
+  var flashes = List<Flash>()
+  for (x, y, ticks) in catches {
+    prize = Catch { place: Vector(F64(x), F64(y)), kind: :worker, chain: 1 }
+    flashes.push(Flash { event: :caught(prize) })
+    expect are_scores_apart(flashes)
+    for edit flash in flashes { flash.age += Int(ticks) % 30 }
+    expect are_scores_apart(flashes)
+  }
 }
