@@ -2,7 +2,7 @@
 // age alone, so there are no particles to keep.
 import browser
 import math { tau }
-import ../rules/ascent { Flash, flash_ticks }
+import ../rules/ascent { Flash, flash_ticks, score_size }
 import ../rules/climb { Catch }
 import ../rules/path
 import ../rules/spark { Spark }
@@ -50,7 +50,7 @@ fn draw_winnings(pen: Pen, camera: Camera, prize: Catch, place: Vector, age: F64
   pen.font = "bold {(26.0 * camera.scale).to_fixed(0)}px Georgia, serif"
   pen.text_align = :center
   pen.fill_style = light(firefly_hue, 1.0 - age * age, lightness: 75)
-  pen.fill_text("+{prize.charge()}", pixel.x, pixel.y)
+  pen.fill_text("+{prize.charge()}", pixel.x, pixel.y, score_size.x * camera.scale)
   pen.restore()
 }
 

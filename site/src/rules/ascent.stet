@@ -15,12 +15,30 @@ const snap_view_ticks = 20
 const gap_view_ticks = 15
 const glide_ticks = relight_ticks - snap_view_ticks - gap_view_ticks
 
-pub data Flash { event: Event, age: Int = 0 }
+// The room that a catch's score needs.
+pub const score_size = Vector(80.0, 30.0)
+
+// `lift` is how far a score has been raised, to keep it off the others.
+pub data Flash { event: Event, age: Int = 0, lift: F64 = 0.0 }
+
+// Scores all rise at one speed, so one that starts clear of those that are showing stays clear.
+fn Flash.new(event: Event, showing: [Flash]) -> Flash {
+  flash = Flash { event }
+  start = flash.score_place() else return flash
+  var height = start.y
+  for other in showing.filter_map(shown => shown.score_place()).sorted_by(place => place.y) {
+    if (other.x - start.x).abs() < score_size.x and (other.y - height).abs() < score_size.y {
+      height = other.y + score_size.y
+    }
+  }
+
+  Flash { ..flash, lift: height - start.y }
+}
 
 // Where a catch's score is printed. It floats up as it fades.
 pub fn Flash.score_place(self) -> Vector? {
   :caught(prize) = @event else return none
-  prize.place + Vector(0.0, 14.0 + 0.7 * F64(@age))
+  prize.place + Vector(0.0, 14.0 + @lift + 0.7 * F64(@age))
 }
 
 pub type Ascent {
@@ -73,7 +91,7 @@ pub fn Ascent.tick(edit self, blowing: Side?) -> List<Event> {
 
   events = @climb.tick(blowing)
   @exposure.record(@climb, events)
-  for event in events { @flashes.push(Flash { event }) }
+  for event in events { @flashes.push(Flash(event, @flashes)) }
   events
 }
 

@@ -53,7 +53,7 @@ test "scores stay apart, however close together in place and time their catches 
   var flashes = List<Flash>()
   for (x, y, ticks) in catches {
     prize = Catch { place: Vector(F64(x), F64(y)), kind: :worker, chain: 1 }
-    flashes.push(Flash { event: :caught(prize) })
+    flashes.push(Flash(:caught(prize), flashes))
     expect are_scores_apart(flashes)
     for edit flash in flashes { flash.age += Int(ticks) % 30 }
     expect are_scores_apart(flashes)

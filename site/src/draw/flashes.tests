@@ -1,0 +1,28 @@
+import test_tabs
+import ../watching { Watch }
+
+with test_tabs
+
+// Counts the bright gold in a row. The arc, its trail and the glass have more blue than green.
+fn ink_in_row(watch: Watch, middle: Vector) -> Int {
+  List
+    .filled_by(26, i => watch.color_at(middle + Vector(2.0 * F64(i) - 25.0, 0.0)))
+    .count(color => color.g > max(170, color.b) and color.r >= color.g)
+}
+
+test "three nearby scores are each printed in their own place, with a clear row above it" {
+  set_time_limit(5m)
+  (width, height) = each((1280, 800), (844, 390))
+  var watch = Watch(:gallery)
+  watch.follow_route_until(255)
+  watch.resize(width, height)
+
+  // By now the catches' glare has gone, and the arc hasn't yet swept over the scores.
+  watch.follow_route_until(260)
+  places = watch.twin.flashes.filter_map(flash => flash.score_place())
+  expect places.size == 3
+  for place in places {
+    expect ink_in_row(watch, place + Vector(0.0, 8.0)) >= 3
+    expect ink_in_row(watch, place + Vector(0.0, 23.0)) == 0
+  }
+}
