@@ -1,5 +1,8 @@
 import test_tabs { BrowserTab, TestColor, becomes_true, css, wait }
 import ./playing { follow_route, hold, start, tally }
+import ./rules/floor { stack }
+import ./rules/levels { Level }
+import ./watching { brightness }
 
 with test_tabs
 
@@ -79,4 +82,66 @@ test "the plate is exposed as far as the arc has climbed, and starting over clea
   tab.press("r")
   wait(250ms)
   expect plate_blue(tab, 160.0) == 15
+}
+
+// The brightest pixel within two of a place, as the screen shows it.
+fn brightest_near(tab: BrowserTab, canvas: Str, x: F64, y: F64) -> Int {
+  [-2.0, -1.0, 0.0, 1.0, 2.0]
+      .map(step => brightness(tab.color_at(css(canvas), x.floor() + 0.5 + step, y)))
+      .max()
+    else panic("there are five")
+}
+
+// Whether a wire shows in every row of pixels, and about as brightly in each as in the next.
+fn is_unbroken(rows: [Int]) -> Bool {
+  for i in 1..rows.size {
+    if min(rows[i - 1], rows[i]) < max(100, max(rows[i - 1], rows[i]) / 2) { return false }
+  }
+
+  true
+}
+
+// This follows the left wire down from the top, where nothing has been exposed yet.
+fn plate_wire(tab: BrowserTab, level: Level) -> List<Int> {
+  tower = stack(level.floors()).spark.tower
+  box = tab.bounding_box(css("#plate"))
+  scale = (box.height - 2.0) / (tower.top() + 290.0)
+  List.filled_by(60, i => {
+    y = 20.5 + F64(i)
+    place = tower.left.trunk.at(tower.top() + 130.0 - (y - 1.0) / scale)
+    brightest_near(tab, "#plate", box.width / 2.0 + place.x * scale, y)
+  })
+}
+
+test "the plate's wires are unbroken on a phone that's on its side" {
+  set_time_limit(2m)
+  tab = start(:gallery)
+  tab.resize(844, 390)
+  wait(250ms)
+  expect is_unbroken(plate_wire(tab, :gallery))
+}
+
+// The fourth tower's print has three panels that are 1410 tall. This follows the lowest left wire.
+fn printed_wire(tab: BrowserTab) -> List<Int> {
+  trunk = stack(Level.gallery.floors()).spark.tower.left.trunk
+  scale = tab.bounding_box(css("#print")).width / 2312.0
+  List.filled_by(60, i => {
+    y = (1300.0 * scale).floor() - F64(i) - 0.5
+    brightest_near(tab, "#print", (416.0 + trunk.at(1306.0 - y / scale).x) * scale, y)
+  })
+}
+
+test "the photograph's wires are unbroken on a phone, and its file is still full size" {
+  set_time_limit(10m)
+  tab = start(:gallery)
+  tab.resize(160, 100)
+  follow_route(tab, :gallery)
+  tab.resize(390, 800)
+  wait(250ms)
+  expect is_unbroken(printed_wire(tab))
+  tab.click("Save picture")
+  while tab.downloads().is_empty() { wait(10ms) }
+  file = tab.downloads()[0].body
+  expect (file.be32(16), file.be32(20)) == (2312, 1612)
+  expect file.size > 1_000_000
 }
