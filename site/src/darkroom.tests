@@ -145,3 +145,47 @@ test "the photograph's wires are unbroken on a phone, and its file is still full
   expect (file.be32(16), file.be32(20)) == (2312, 1612)
   expect file.size > 1_000_000
 }
+
+// A browser shrinks a canvas by skipping pixels, and blurs one that's too small. So a canvas should
+// have just the pixels that the screen gives it, up to the `most` rows that its picture has.
+fn fits_screen(
+  tab: BrowserTab,
+  canvas: Str,
+  pixel_ratio: F64,
+  most: F64,
+  border: F64 = 0.0,
+) -> Bool {
+  rows = tab.attribute(css(canvas), "height")?.to_float() else return false
+  rows.is_near(min((tab.bounding_box(css(canvas)).height - 2.0 * border) * pixel_ratio, most), 1.0)
+}
+
+const screens = [
+  (568, 320, 1.0), (568, 320, 2.0), (844, 390, 3.0), (1280, 800, 1.0), (1920, 1080, 2.0),
+]
+
+test "neither picture is left for the browser to shrink, on any screen or at any zoom" {
+  set_time_limit(10m)
+  tab = start(:cellar)
+  for (width, height, pixel_ratio) in screens {
+    tab.resize(width, height, pixel_ratio: pixel_ratio)
+    wait(250ms)
+    expect fits_screen(tab, "#plate", pixel_ratio, 1000.0, border: 1.0)
+  }
+
+  tab.resize(160, 100)
+  expect becomes_true(1m, () => tab.is_visible("Save picture"))
+  for (long, short, pixel_ratio) in screens {
+    for (width, height) in [(long, short), (short, long)] {
+      tab.resize(width, height, pixel_ratio: pixel_ratio)
+      for key in ["+", "+", "+", "0"] {
+        tab.press_in(css(".zoomable-frame"), key)
+        wait(1s)
+        expect fits_screen(tab, "#print", pixel_ratio, 1252.0)
+      }
+
+      (print, frame) = (tab.bounding_box(css("#print")), tab.bounding_box(css(".print")))
+      expect print.width.is_near(min(frame.width, frame.height * 2312.0 / 1252.0), 1.0)
+      expect print.height.is_near(print.width * 1252.0 / 2312.0, 1.0)
+    }
+  }
+}
