@@ -9,11 +9,12 @@
   animation: appear 0.7s;
 }
 
-.print { min-height: 0; animation: develop 3.5s ease-out }
+.print { container-type: size; min-height: 0; animation: develop 3.5s ease-out }
 
 .print :global(.zoomable-frame) { border: 0; background: none }
 
-canvas { display: block; max-width: 100%; max-height: 100% }
+/* The canvas's pixels follow its size, so its size can't follow its pixels. */
+canvas { display: block; width: min(100cqw, 100cqh * var(--shape), var(--full-width)); aspect-ratio: var(--shape) }
 
 .report { --gap: 1.25rem; align-self: center; max-height: 100%; padding: 0.25rem; overflow-y: auto }
 

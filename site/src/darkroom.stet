@@ -2,6 +2,7 @@
 import browser
 import extra/zoomable { Zoomable }
 import ./draw/print { draw_print }
+import ./draw/scaling { draw_scaled, rows_needed }
 import ./game
 import ./hud { Tally }
 import ./rules/honors { Seal, earned_by }
@@ -18,7 +19,7 @@ pub view Darkroom() {
           id="print"
           role="img"
           aria-label="A long exposure of the climb: {game.ascent.climb.summary()}"
-          on.mount={draw_print(element, game.ascent)}
+          on.mount={await show_print(element)}
         ></canvas>
       </Zoomable>
     </div>
@@ -56,10 +57,30 @@ view SealList() {
   </ul>
 }
 
+fn show_print(canvas: HTMLCanvasElement) {
+  print = full_size_print()
+  canvas.style.set_property("--full-width", "{print.width}px")
+  canvas.style.set_property("--shape", "{print.width} / {print.height}")
+  var rows_shown = 0
+  loop {
+    rows = rows_needed(print, canvas.get_bounding_client_rect().height)
+    if rows != rows_shown { draw_scaled(canvas, print, rows) }
+    rows_shown = rows
+
+    // No one event tells of a new layout, a zoom and a move to a sharper screen.
+    await sleep(100ms)
+  }
+}
+
+fn full_size_print() -> HTMLCanvasElement {
+  print = document.create_element("canvas")
+  draw_print(print, game.ascent)
+  print
+}
+
 fn save_print() -> Bool {
   name = "climbing-spark-{game.ascent.level.name}.png"
-  canvas = document.element("canvas#print")
-  picture = await canvas.blob("image/png") else return false
+  picture = await full_size_print().blob("image/png") else return false
   Files.download(File([picture], name, type: "image/png"))
   true
 }

@@ -84,6 +84,16 @@ test "the plate is exposed as far as the arc has climbed, and starting over clea
   expect plate_blue(tab, 160.0) == 15
 }
 
+test "a plate that was hidden catches up when the phone is turned back" {
+  set_time_limit(2m)
+  tab = start(:cellar)
+  tab.resize(385, 640)
+  wait(3s)
+  tab.resize(640, 385)
+  wait(250ms)
+  expect plate_blue(tab, 160.0) > 50 and plate_blue(tab, 400.0) == 15
+}
+
 // The brightest pixel within two of a place, as the screen shows it.
 fn brightest_near(tab: BrowserTab, canvas: Str, x: F64, y: F64) -> Int {
   [-2.0, -1.0, 0.0, 1.0, 2.0]

@@ -13,16 +13,16 @@ table metal(side: Side) -> (Str, Str) {
   :right => ("#74829c", "#e6eeff")
 }
 
-pub fn draw_wires(pen: Pen, camera: Camera, tower: Tower) {
+pub fn draw_wires(pen: Pen, camera: Camera, tower: Tower, least_width: F64 = 0.0) {
   for side in Side.all {
     for branch in tower.electrode(side).branches {
-      draw_wire(pen, camera, branch.wire, side, 4.0)
+      draw_wire(pen, camera, branch.wire, side, max(4.0, least_width))
       if not branch.rejoins {
         disc(pen, branch.wire.at(branch.wire.top()), 6.0, metal(side).1)
       }
     }
 
-    draw_wire(pen, camera, tower.electrode(side).trunk, side, 5.5)
+    draw_wire(pen, camera, tower.electrode(side).trunk, side, max(5.5, least_width))
   }
 }
 
