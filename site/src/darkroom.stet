@@ -27,6 +27,7 @@ pub view Darkroom() {
       <h1><small>"You have climbed"</small> " {@level.title}"</h1>
       <Tally/>
       <SealList/>
+      <p class="keeping">"The picture is kept only if you save it."</p>
       <div class="choices">
         if @level.next() is some(next) {
           <button class="primary" autofocus on.click={game.start(next)}>"Next tower"</button>

@@ -94,6 +94,21 @@ test "a plate that was hidden catches up when the phone is turned back" {
   expect plate_blue(tab, 160.0) > 50 and plate_blue(tab, 400.0) == 15
 }
 
+test "the last screen says in one line that the picture has to be saved, and never asks" {
+  set_time_limit(5m)
+  tab = start(:cellar)
+  tab.resize(160, 100)
+  expect becomes_true(1m, () => tab.is_visible("The picture is kept only if you save it."))
+  for (width, height) in [(390, 800), (844, 390), (1280, 800)] {
+    tab.resize(width, height)
+    line = tab.bounding_box(css(".keeping"))
+    expect line.height < 25.0 and line.y + line.height < F64(height)
+  }
+
+  tab.click("Choose a tower")
+  expect tab.count(css(".tower")) == 5 and tab.browser_messages().is_empty()
+}
+
 // The brightest pixel within two of a place, as the screen shows it.
 fn brightest_near(tab: BrowserTab, canvas: Str, x: F64, y: F64) -> Int {
   [-2.0, -1.0, 0.0, 1.0, 2.0]
