@@ -34,11 +34,12 @@ fn animate(canvas: HTMLCanvasElement) {
   var last_frame = await Window.next_frame()
   loop {
     now = await Window.next_frame()
-    game.advance((now - last_frame) / 1000.0)
+    is_calm = Window.matches_media("(prefers-reduced-motion: reduce)")
+    if not (is_calm and game.phase == :title) { game.advance((now - last_frame) / 1000.0) }
     last_frame = now
     fit_to_window(canvas)
     camera = Camera.following(canvas, game.ascent.focus, anchor(canvas.width > canvas.height))
-    draw_scene(pen, camera, game.ascent, Window.matches_media("(prefers-reduced-motion: reduce)"))
+    draw_scene(pen, camera, game.ascent, is_calm)
   }
 }
 

@@ -34,6 +34,18 @@ pub fn draw_fan(pen: Pen, fan: Fan, tick: Int) {
   pen.restore()
 }
 
+// These show which way a fan blows when its draft is still.
+pub fn draw_fan_arrows(pen: Pen, fan: Fan) {
+  way = Vector(fan.toward.sign, 0.0)
+  for (rise, length) in [(-42.0, 70.0), (0.0, 100.0), (42.0, 70.0)] {
+    tail = Vector(0.0, fan.height + rise) - way * (half_width - 92.0)
+    tip = tail + way * length
+    back = tip - way * 16.0
+    arrow = [tail, tip, back + Vector(0.0, 11.0), tip, back - Vector(0.0, 11.0)]
+    line(pen, arrow, light(210.0, 0.6, lightness: 88), 4.0)
+  }
+}
+
 // Wisps of air that cross the tower near a height. `wind` runs from -1 to 1.
 pub fn draw_draft(pen: Pen, height: F64, wind: F64, tick: Int) {
   if wind == 0.0 { return }
@@ -60,15 +72,16 @@ pub fn draw_baffle(pen: Pen, baffle: Segment) {
   }
 }
 
-pub fn draw_firefly(pen: Pen, firefly: Firefly, tick: Int) {
+// `tick` gives its place, and `scenery_tick` its wings and pulse.
+pub fn draw_firefly(pen: Pen, firefly: Firefly, tick: Int, scenery_tick: Int) {
   place = firefly.place(tick)
   size = if firefly.kind == :queen { 1.9 } else { 1.1 }
-  pulse = (F64(tick) * 0.08 + firefly.home.y).sin()
+  pulse = (F64(scenery_tick) * 0.08 + firefly.home.y).sin()
   glow(pen, place, 34.0 * size, firefly_hue, 0.55 + 0.15 * pulse)
   pen.save()
   pen.translate(place.x, place.y)
   pen.scale(size, size)
-  draw_insect(pen, flap: (F64(tick) * 0.9 + firefly.home.x).sin())
+  draw_insect(pen, flap: (F64(scenery_tick) * 0.9 + firefly.home.x).sin())
   if firefly.kind == :queen { line(pen, crown, "#ffd75e", 1.0) }
 
   // A ring closes round the firefly as the loop's hold on it tightens.

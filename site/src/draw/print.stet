@@ -64,7 +64,7 @@ fn draw_panel(pen: Pen, camera: Camera, ascent: Ascent) {
   for fan in spark.tower.fans { draw_fan(pen, fan, 0) }
   for baffle in spark.tower.baffles { draw_baffle(pen, baffle) }
   for firefly in ascent.climb.fireflies {
-    if not firefly.is_caught() { draw_firefly(pen, firefly, 0) }
+    if not firefly.is_caught() { draw_firefly(pen, firefly, 0, 0) }
   }
 
   pen.global_alpha = 1

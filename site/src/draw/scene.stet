@@ -4,7 +4,7 @@ import ../rules/climb { Climb }
 import ../rules/ascent { Ascent }
 import ./flashes { draw_flash }
 import ./camera { Camera }
-import ./fixtures { draw_baffle, draw_draft, draw_fan, draw_firefly }
+import ./fixtures { draw_baffle, draw_draft, draw_fan, draw_fan_arrows, draw_firefly }
 import ./ink { Pen, glow }
 import ./machine { draw_coil, draw_globes }
 import ./masonry { draw_masonry, roof_under }
@@ -13,19 +13,24 @@ import ./plasma { draw_arc, draw_feet, draw_glimmer, draw_spikes, strain_hue }
 import ./traces { draw_warm_trail }
 import ./wires { draw_fork_arrows, draw_gaps, draw_wires }
 
-// `is_calm` holds the crackle still, for people who have asked for less motion.
+// `is_calm` stills whatever play doesn't depend on, for people who have asked for less motion.
 pub fn draw_scene(pen: Pen, camera: Camera, ascent: Ascent, is_calm: Bool) {
   climb = ascent.climb
   spark = climb.spark
   seed = if is_calm { 0 } else { ascent.clock / 3 }
+  scenery_tick = if is_calm { 0 } else { climb.ticks }
   pen.reset()
   camera.aim(pen)
-  draw_setting(pen, camera, climb)
+  draw_setting(pen, camera, climb, scenery_tick)
   draw_gaps(pen, camera, spark)
   draw_wires(pen, camera, spark.tower)
   draw_fork_arrows(pen, spark)
-  draw_fixtures(pen, camera, climb)
-  draw_draft(pen, spark.arc.height() + 60.0, climb.breath, climb.ticks)
+  draw_fixtures(pen, camera, climb, scenery_tick)
+  if is_calm {
+    for fan in spark.tower.fans { draw_fan_arrows(pen, fan) }
+  }
+
+  draw_draft(pen, spark.arc.height() + 60.0, climb.breath, scenery_tick)
   pen.global_composite_operation = :lighter
   draw_warm_trail(pen, ascent.exposure, ascent.clock)
   draw_arc(pen, spark, seed)
@@ -39,12 +44,12 @@ pub fn draw_scene(pen: Pen, camera: Camera, ascent: Ascent, is_calm: Bool) {
   draw_feet(pen, spark)
 }
 
-fn draw_setting(pen: Pen, camera: Camera, climb: Climb) {
+fn draw_setting(pen: Pen, camera: Camera, climb: Climb, scenery_tick: Int) {
   spark = climb.spark
   middle = spark.arc.beads[spark.arc.beads.size / 2]
   strain = if spark.is_lit() { spark.strain() } else { 0.0 }
   draw_night(pen, camera)
-  draw_masonry(pen, camera, roof_under(spark.tower.top()), middle, climb.ticks)
+  draw_masonry(pen, camera, roof_under(spark.tower.top()), middle, scenery_tick)
   draw_coil(pen, strain)
   draw_globes(pen, spark.tower.top())
   if spark.is_lit() {
@@ -52,15 +57,15 @@ fn draw_setting(pen: Pen, camera: Camera, climb: Climb) {
   }
 }
 
-fn draw_fixtures(pen: Pen, camera: Camera, climb: Climb) {
+fn draw_fixtures(pen: Pen, camera: Camera, climb: Climb, scenery_tick: Int) {
   for fan in climb.spark.tower.fans {
-    if camera.sees(fan.height, margin: 130.0) { draw_fan(pen, fan, climb.ticks) }
+    if camera.sees(fan.height, margin: 130.0) { draw_fan(pen, fan, scenery_tick) }
   }
 
   for baffle in climb.spark.tower.baffles { draw_baffle(pen, baffle) }
   for firefly in climb.fireflies {
     if camera.sees(firefly.home.y) and not firefly.is_caught() {
-      draw_firefly(pen, firefly, climb.ticks)
+      draw_firefly(pen, firefly, climb.ticks, scenery_tick)
     }
   }
 }
