@@ -36,6 +36,9 @@ pub fn resume() {
 }
 
 fn enter(next: Phase) {
+  // Only a climb's ticks change the hum, so it would drone on through a pause or a menu.
+  claim sound.hush called
+
   // A key that's let go in a dialog or in another window is never reported, so none stays held.
   controls.release_all()
   sound.hush()

@@ -1,0 +1,98 @@
+// Plays the game in the page, and listens to it. Its sound is rendered offline, in step with frames
+// that this gives out, so the samples are the same however slow the machine is.
+const frameSeconds = 0.05
+const sampleRate = 23040 // A frame is then a whole number of Web Audio's blocks.
+const audio = new OfflineAudioContext(1, 180 * sampleRate, sampleRate)
+window.AudioContext = function () { return audio }
+
+const waiting = new Map()
+let frames = 0, requests = 0, rendering
+window.requestAnimationFrame = callback => (waiting.set(++requests, callback), requests)
+window.cancelAnimationFrame = id => waiting.delete(id)
+
+const settle = () => new Promise(done => setTimeout(done))
+
+async function playFrame() {
+  const reached = audio.suspend(++frames * frameSeconds)
+  if (rendering) audio.resume()
+  else rendering = audio.startRendering()
+  await reached
+  const due = [...waiting.values()]
+  waiting.clear()
+  for (const callback of due) callback(1000 * frames * frameSeconds)
+  await settle()
+}
+
+async function play(seconds) {
+  for (let i = 0; i < Math.round(seconds / frameSeconds); i++) await playFrame()
+}
+
+async function sendKey(type, key, code = key) {
+  document.activeElement.dispatchEvent(new KeyboardEvent(type, { key, code, bubbles: true }))
+  await settle()
+}
+
+async function press(...letters) {
+  for (const letter of letters) await sendKey("keydown", letter, `Key${letter.toUpperCase()}`)
+}
+
+// Starts over, and stops in the frame of the first catch.
+async function catchFirefly() {
+  await press("r")
+  await play(3.2)
+  await sendKey("keydown", "ArrowRight")
+  while (document.querySelector(".tally dd").textContent === "0 kV") await playFrame()
+  await sendKey("keyup", "ArrowRight")
+}
+
+// The samples can only be read at the end, so these note which of them to look at.
+const expectations = []
+const silent = peak => peak < 0.00001
+const audible = peak => peak > 0.005
+
+async function expect(level, when, steps = () => play(0.3)) {
+  const from = audio.currentTime
+  await steps()
+  expectations.push({ level, when, from, to: audio.currentTime })
+}
+
+// A pause stops the hum, which leaves just the notes to be heard.
+async function expectPaused(level, when, steps) {
+  await press("p")
+  await play(0.2)
+  await expect(level, when, steps)
+  await press("p")
+}
+
+async function playCases() {
+  await expect(audible, "while the arc hums")
+  await expectPaused(silent, "during a pause")
+  await expect(audible, "after a pause")
+
+  await press("m")
+  await play(0.3)
+  await expect(silent, "for a catch while it's muted", () => catchFirefly().then(() => play(0.3)))
+  await press("m")
+  await expect(audible, "once it's unmuted")
+
+  await catchFirefly()
+  await expectPaused(audible, "while a catch's note rings")
+}
+
+async function listen() {
+  while (!document.querySelector("#tower-cellar")) await settle()
+  document.querySelector("#tower-cellar").click()
+  await play(0.3)
+  await playCases()
+  audio.resume()
+  const samples = (await rendering).getChannelData(0)
+  return expectations.flatMap(({ level, when, from, to }) => {
+    const stretch = samples.subarray(from * sampleRate, to * sampleRate)
+    const peak = stretch.reduce((most, sample) => Math.max(most, Math.abs(sample)), 0)
+    return level(peak) ? [] : [`The game should be ${level.name} ${when}, but its peak is ${peak}.`]
+  })
+}
+
+listen()
+  .catch(error => [String(error)])
+  .then(failures => location.assign(`/report?${encodeURIComponent(JSON.stringify(failures))}`))
