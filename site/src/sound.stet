@@ -4,18 +4,41 @@ import storage
 import ./rules/climb { Event }
 import ./rules/spark { Spark }
 
-data Rig { context: AudioContext, buzz: OscillatorNode, muffle: BiquadFilterNode, volume: GainNode }
+data Rig {
+  context: AudioContext,
+  buzz: OscillatorNode,
+  muffle: BiquadFilterNode,
+  volume: GainNode,
+  // Every note is played through this.
+  notes: GainNode,
+}
 
 // A browser allows sound only after a click or a key press, so this is made when a climb starts.
 var rig: Rig? = none
 
-live muted = storage.slot("climbing-spark-muted", false)
+live muted = storage.slot("climbing-spark-muted", false, on.outside_change: silence_if_muted())
 pub live is_muted = @muted.value
 
 // A chain of fireflies goes up this scale.
 const chimes = [659.3, 784.0, 987.8, 1174.7, 1318.5]
 
-pub fn toggle() { @muted.set(not @is_muted) }
+// This is just long enough not to click.
+const fade_seconds = 0.008
+
+pub fn toggle() {
+  @muted.set(not @is_muted)
+  silence_if_muted()
+}
+
+fn silence_if_muted() {
+  if not @is_muted { return }
+  hush()
+  if edit @rig is some(rig) {
+    // Later notes get a new outlet, so unmuting can't bring back those that are ringing or due.
+    rig.notes.gain.set_target_at_time(0.0, rig.context.current_time, fade_seconds)
+    rig.notes = new_outlet(rig.context)
+  }
+}
 
 pub fn wake() {
   if @rig is none and window.supports("AudioContext") { @rig = new_rig() }
@@ -30,13 +53,19 @@ fn new_rig() -> Rig {
   muffle.connect(volume)
   volume.connect(context.destination)
   buzz.start(context.current_time)
-  Rig { context, buzz, muffle, volume }
+  Rig { context, buzz, muffle, volume, notes: new_outlet(context) }
+}
+
+fn new_outlet(context: AudioContext) -> GainNode {
+  outlet = GainNode(context)
+  outlet.connect(context.destination)
+  outlet
 }
 
 // The hum gets higher and harsher as the arc is stretched, so a snap can be heard coming.
 pub fn hum(spark: Spark) {
   if @is_muted or not spark.is_lit() { return hush() }
-  Rig { context, buzz, muffle, volume } = @rig else return
+  Rig { context, buzz, muffle, volume, .. } = @rig else return
   (now, strain) = (context.current_time, spark.strain())
   buzz.frequency.set_target_at_time(58.0 + 110.0 * strain * strain, now, 0.03)
   muffle.frequency.set_target_at_time(350.0 + 2600.0 * strain * strain, now, 0.03)
@@ -45,7 +74,7 @@ pub fn hum(spark: Spark) {
 
 pub fn hush() {
   if @rig is some(rig) {
-    rig.volume.gain.set_target_at_time(0.0, rig.context.current_time, 0.02)
+    rig.volume.gain.set_target_at_time(0.0, rig.context.current_time, fade_seconds)
   }
 }
 
@@ -69,7 +98,7 @@ pub fn announce(event: Event) {
 // A note that slides from one pitch to another as it dies away.
 fn sweep(wave: OscillatorType, from: F64, to: F64, seconds: F64, delay: F64 = 0.0) {
   if @is_muted { return }
-  context = @rig?.context else return
+  Rig { context, notes, .. } = @rig else return
   start = context.current_time + delay
   tone = OscillatorNode(context, type: wave)
   tone.frequency.set_value_at_time(from, start)
@@ -78,7 +107,7 @@ fn sweep(wave: OscillatorType, from: F64, to: F64, seconds: F64, delay: F64 = 0.
   volume.gain.set_value_at_time(0.13, start)
   volume.gain.exponential_ramp_to_value_at_time(0.001, start + seconds)
   tone.connect(volume)
-  volume.connect(context.destination)
+  volume.connect(notes)
   tone.start(start)
   tone.stop(start + seconds)
 }

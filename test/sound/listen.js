@@ -45,6 +45,21 @@ async function catchFirefly() {
   await sendKey("keyup", "ArrowRight")
 }
 
+// A climb is saved in the tick that it reaches the top.
+async function reachTop() {
+  await press("r")
+  while (!localStorage.getItem("climbing-spark")) await playFrame()
+}
+
+const muteHere = () => press("m")
+
+async function muteInAnotherTab() {
+  const key = "climbing-spark-muted"
+  localStorage.setItem(key, "true")
+  dispatchEvent(new StorageEvent("storage", { key, newValue: "true", storageArea: localStorage }))
+  await settle()
+}
+
 // The samples can only be read at the end, so these note which of them to look at.
 const expectations = []
 const silent = peak => peak < 0.00001
@@ -77,6 +92,25 @@ async function playCases() {
 
   await catchFirefly()
   await expectPaused(audible, "while a catch's note rings")
+
+  for (const mute of [muteHere, muteInAnotherTab]) {
+    await catchFirefly()
+    await mute()
+    await play(0.1)
+    await expect(silent, `a tenth of a second after ${mute.name}`, () => play(0.1))
+    await press("m")
+    await expectPaused(silent, `when ${mute.name} is undone`)
+  }
+
+  // The fanfare's later notes haven't begun when it's muted.
+  for (const ring of [catchFirefly, reachTop]) {
+    await ring()
+    await press("m", "m")
+    await expectPaused(silent, `after ${ring.name}, if it's muted and at once unmuted`)
+  }
+
+  await catchFirefly()
+  await expectPaused(audible, "for a new note, after those that were cut off")
 }
 
 async function listen() {
