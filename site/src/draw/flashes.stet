@@ -3,7 +3,6 @@
 import browser
 import math { tau }
 import ../rules/ascent { Flash, flash_ticks, score_size }
-import ../rules/climb { Catch }
 import ../rules/path
 import ../rules/spark { Spark }
 import ../rules/vector { Vector }
@@ -12,13 +11,10 @@ import ./fixtures { firefly_hue }
 import ./ink { Pen, circle, direction, disc, glow, light, noise, stroke }
 import ./plasma { crackled, draw_bolt, glimmer_hue, strain_hue }
 
-pub fn draw_flash(pen: Pen, camera: Camera, flash: Flash, spark: Spark, seed: Int) {
+pub fn draw_flash(pen: Pen, flash: Flash, spark: Spark, seed: Int) {
   age = F64(flash.age) / F64(flash_ticks)
   match flash.event {
-    :caught(prize) => {
-      draw_burst(pen, prize.place, firefly_hue, age)
-      if flash.score_place() is some(place) { draw_winnings(pen, camera, prize, place, age) }
-    }
+    :caught(prize) => draw_burst(pen, prize.place, firefly_hue, age)
     :jumped(points) => {
       smoke = crackled(points, 1, 3.0 + 30.0 * age).map(point => point + Vector(0.0, 120.0 * age))
       draw_bolt(pen, smoke, glimmer_hue, 0.6 * (1.0 - age).powi(8))
@@ -43,14 +39,21 @@ fn draw_burst(pen: Pen, center: Vector, hue: F64, age: F64) {
   }
 }
 
-fn draw_winnings(pen: Pen, camera: Camera, prize: Catch, place: Vector, age: F64) {
-  pixel = camera.pixel_of(place)
+// A catch's score has a dark rim, so that it can be read whatever is behind it.
+pub fn draw_score(pen: Pen, camera: Camera, flash: Flash) {
+  :caught(prize) = flash.event else return
+  place = flash.score_place() else return
+  (words, pixel, width) = ("+{prize.charge()}", camera.pixel_of(place), score_size.x * camera.scale)
   pen.save()
   pen.reset_transform()
   pen.font = "bold {(26.0 * camera.scale).to_fixed(0)}px Georgia, serif"
   pen.text_align = :center
-  pen.fill_style = light(firefly_hue, 1.0 - age * age, lightness: 75)
-  pen.fill_text("+{prize.charge()}", pixel.x, pixel.y, score_size.x * camera.scale)
+  pen.global_alpha = 1.0 - (F64(flash.age) / F64(flash_ticks)).powi(6)
+  pen.stroke_style = "#0b0814"
+  pen.line_width = 9.0 * camera.scale
+  pen.stroke_text(words, pixel.x, pixel.y, width)
+  pen.fill_style = light(firefly_hue, 1.0, lightness: 75)
+  pen.fill_text(words, pixel.x, pixel.y, width)
   pen.restore()
 }
 

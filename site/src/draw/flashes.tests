@@ -1,5 +1,5 @@
 import test_tabs
-import ../watching { Watch }
+import ../watching { Watch, brightness }
 
 with test_tabs
 
@@ -24,5 +24,28 @@ test "three nearby scores are each printed in their own place, with a clear row 
   for place in places {
     expect ink_in_row(watch, place + Vector(0.0, 8.0)) >= 3
     expect ink_in_row(watch, place + Vector(0.0, 23.0)) == 0
+  }
+}
+
+// Whether a row through a score has bright gold and near black in it, and none of the blue or white
+// of what's behind.
+fn is_readable(watch: Watch, place: Vector) -> Bool {
+  row = List.filled_by(41, i => watch.color_at(place + Vector(F64(i) - 20.0, 8.0)))
+  row.count(color => color.r > 200 and color.b < 150) >= 5
+    and row.count(color => brightness(color) < 150) >= 5
+    and row.all(color => color.b < 150)
+}
+
+test "scores can be read over the arc and the glass, in the glare of a catch and after it" {
+  set_time_limit(5m)
+  (width, height) = each((390, 800), (844, 390))
+  var watch = Watch(:gallery)
+  watch.look_away()
+  watch.follow_route_until(240)
+  watch.resize(width, height)
+  for tick in [245, 260, 275] {
+    watch.follow_route_until(tick)
+    places = watch.twin.flashes.filter_map(flash => flash.score_place())
+    expect places.size == 3 and places.all(place => is_readable(watch, place))
   }
 }

@@ -2,7 +2,7 @@
 import browser
 import ../rules/climb { Climb }
 import ../rules/ascent { Ascent }
-import ./flashes { draw_flash }
+import ./flashes { draw_flash, draw_score }
 import ./camera { Camera }
 import ./fixtures { draw_baffle, draw_draft, draw_fan, draw_fan_arrows, draw_firefly }
 import ./ink { Pen, glow }
@@ -34,7 +34,7 @@ pub fn draw_scene(pen: Pen, camera: Camera, ascent: Ascent, is_calm: Bool) {
   pen.global_composite_operation = :lighter
   draw_warm_trail(pen, ascent.exposure, ascent.clock)
   draw_arc(pen, spark, seed)
-  for flash in ascent.flashes { draw_flash(pen, camera, flash, spark, seed) }
+  for flash in ascent.flashes { draw_flash(pen, flash, spark, seed) }
 
   // Light adds up to white, so the glimmer is painted over it, to keep it green.
   pen.global_composite_operation = :source_over
@@ -42,6 +42,8 @@ pub fn draw_scene(pen: Pen, camera: Camera, ascent: Ascent, is_calm: Bool) {
   draw_spikes(pen, spark)
   pen.global_composite_operation = :lighter
   draw_feet(pen, spark)
+  pen.global_composite_operation = :source_over
+  for flash in ascent.flashes { draw_score(pen, camera, flash) }
 }
 
 fn draw_setting(pen: Pen, camera: Camera, climb: Climb, scenery_tick: Int) {
