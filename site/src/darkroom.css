@@ -9,9 +9,12 @@
   animation: appear 0.7s;
 }
 
-.print { container-type: size; min-height: 0; animation: develop 3.5s ease-out }
+.print { container-type: size; min-height: 0; margin-bottom: 2.75rem; animation: develop 3.5s ease-out }
 
 .print :global(.zoomable-frame) { border: 0; background: none }
+
+/* The zoom buttons have a strip of their own under the frame, where they can't cover the caption. */
+.print :global(.zoomable-buttons) { inset: calc(100% + 0.25rem) 0 auto auto }
 
 /* The canvas's pixels follow its size, so its size can't follow its pixels. */
 canvas { display: block; width: min(100cqw, 100cqh * var(--shape), var(--full-width)); aspect-ratio: var(--shape) }

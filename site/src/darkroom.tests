@@ -1,5 +1,5 @@
 import test_tabs { BrowserTab, TestColor, becomes_true, css, wait }
-import ./playing { follow_route, hold, start, tally }
+import ./playing { are_zoom_buttons_clear, follow_route, hold, start, tally }
 import ./rules/floor { stack }
 import ./rules/levels { Level }
 import ./watching { brightness }
@@ -169,6 +169,10 @@ test "the photograph's wires are unbroken on a phone, and its file is still full
   file = tab.downloads()[0].body
   expect (file.be32(16), file.be32(20)) == (2312, 1612)
   expect file.size > 1_000_000
+
+  // This print is tall enough to fill its frame on a phone that's on its side.
+  tab.resize(844, 390)
+  expect are_zoom_buttons_clear(tab)
 }
 
 // A browser shrinks a canvas by skipping pixels, and blurs one that's too small. So a canvas should
@@ -211,6 +215,7 @@ test "neither picture is left for the browser to shrink, on any screen or at any
       (print, frame) = (tab.bounding_box(css("#print")), tab.bounding_box(css(".print")))
       expect print.width.is_near(min(frame.width, frame.height * 2312.0 / 1252.0), 1.0)
       expect print.height.is_near(print.width * 1252.0 / 2312.0, 1.0)
+      expect are_zoom_buttons_clear(tab)
     }
   }
 }

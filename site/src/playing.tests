@@ -45,3 +45,12 @@ pub fn follow_route(tab: BrowserTab, level: Level) {
 
   expect becomes_true(30s, () => tab.is_visible("Save picture"))
 }
+
+// Whether all three zoom buttons are on the last screen, and off its photograph and its words.
+pub fn are_zoom_buttons_clear(tab: BrowserTab) -> Bool {
+  (buttons, screen) = (tab.bounding_boxes(css(".print button")), tab.bounding_box(css("main")))
+  others = tab.bounding_boxes(css("#print, .report"))
+  buttons.size == 3
+    and buttons.all(button => button.y + button.height <= screen.height)
+    and not buttons.any(button => others.any(other => other.overlaps(button)))
+}
