@@ -88,6 +88,7 @@ pub fn announce(event: Event) {
     :jumped(_) => sweep(:sawtooth, 1900.0, 240.0, 0.14)
     :snapped(_) => sweep(:square, 520.0, 28.0, 0.4)
     :struck => sweep(:sawtooth, 90.0, 800.0, 0.18)
+    :guttered => sweep(:sawtooth, 110.0, 20.0, 1.4)
     :finished => {
       sweep(:sawtooth, 140.0, 24.0, 1.8)
       for i, pitch in chimes { sweep(:triangle, pitch, pitch, 1.2, delay: 0.11 * F64(i)) }

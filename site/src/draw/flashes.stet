@@ -8,7 +8,7 @@ import ../rules/spark { Spark }
 import ../rules/vector { Vector }
 import ./camera { Camera }
 import ./fixtures { firefly_hue }
-import ./ink { Pen, circle, direction, disc, glow, light, noise, stroke }
+import ./ink { Pen, circle, direction, disc, glow, light, line, noise, stroke }
 import ./plasma { crackled, draw_bolt, glimmer_hue, strain_hue }
 
 pub fn draw_flash(pen: Pen, flash: Flash, spark: Spark, seed: Int) {
@@ -25,7 +25,14 @@ pub fn draw_flash(pen: Pen, flash: Flash, spark: Spark, seed: Int) {
       draw_burst(pen, Vector(0.0, gap), strain_hue(0.0), age)
     }
     :finished => draw_lightning(pen, Vector(0.0, spark.tower.top() + 34.0), age, seed)
+    :guttered => draw_guttering(pen, spark, age)
   }
+}
+
+// An arc whose jar is empty shrinks to a dull thread, and fades where it stood.
+fn draw_guttering(pen: Pen, spark: Spark, age: F64) {
+  draw_bolt(pen, spark.points(), strain_hue(spark.strain()), (1.0 - age).powi(12))
+  line(pen, spark.points(), light(25.0, (1.0 - age).powi(2), lightness: 50), 2.5)
 }
 
 fn draw_burst(pen: Pen, center: Vector, hue: F64, age: F64) {

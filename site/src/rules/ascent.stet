@@ -46,7 +46,7 @@ pub type Ascent {
   pub readonly climb: Climb,
   pub readonly exposure: Exposure = Exposure(),
   pub readonly flashes: List<Flash> = [],
-  // Unlike the climb's own count of ticks, this runs on at the top.
+  // Unlike the climb's own count of ticks, this runs on after its end.
   pub readonly clock: Int = 0,
   // The height that the camera is looking at.
   pub readonly focus: F64 = 0.0,
@@ -66,12 +66,12 @@ pub fn Ascent.tick(edit self, blowing: Side?) -> List<Event> {
   claim terminates
 
   // The arc lives just one tick for each of the game's.
-  claim Spark.tick.calls.size == if old @climb.is_finished() { 0 } else { 1 }
+  claim Spark.tick.calls.size == if old @climb.has_ended() { 0 } else { 1 }
   claim @level == old @level
 
   // Nothing else moves or replaces it, so its rules hold for the arc that the player sees.
   spec before = old @climb.spark
-  claim if old @climb.is_finished() {
+  claim if old @climb.has_ended() {
     identical(@climb.spark, before)
   } else {
     identical(@climb.spark, before.after_tick(@climb.breath))
@@ -87,7 +87,7 @@ pub fn Ascent.tick(edit self, blowing: Side?) -> List<Event> {
   for edit flash in @flashes { raise(edit flash.age) }
   @flashes.retain(flash => flash.age < flash_ticks)
   @focus = next_focus(@focus, @climb.spark)
-  if @climb.is_finished() { return [] }
+  if @climb.has_ended() { return [] }
 
   events = @climb.tick(blowing)
   @exposure.record(@climb, events)
@@ -111,5 +111,5 @@ fn way_left(ticks_to_go: Int) -> F64 {
   time * time * (3.0 - 2.0 * time)
 }
 
-// Whether the arc has reached the top, and the lightning there has died away.
-pub fn Ascent.is_over(self) -> Bool { @climb.is_finished() and @flashes.is_empty() }
+// Whether the climb has ended, and its last flash has died away.
+pub fn Ascent.is_over(self) -> Bool { @climb.has_ended() and @flashes.is_empty() }

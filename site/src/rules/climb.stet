@@ -1,7 +1,8 @@
-// One climb of a tower: the arc, the player's breath, the fireflies and the score.
+// One climb of a tower: the arc, the player's breath, the fireflies, the score and any jar.
 import ./counting { count_overflowed, raise }
 import ./firefly { Firefly, Kind }
 import ./fixtures { ticks_per_second }
+import ./jar { Jar, drained, refilled, spilled }
 import ./path { Line }
 import ./spark { Spark }
 import ./tower { Tower }
@@ -28,7 +29,13 @@ spec fn worth(prize: Catch) -> Int {
 }
 
 // Something for the page to show or play.
-pub type Event = caught(Catch) | jumped(abandoned: Line) | snapped(Line) | struck | finished
+pub type Event =
+  | caught(Catch)
+  | jumped(abandoned: Line)
+  | snapped(Line)
+  | struck
+  | finished
+  | guttered
 
 spec fn catches_in(events: [Event]) -> [Catch] {
   events.flat_map(event => if event is :caught(prize) { [prize] } else { [] })
@@ -41,15 +48,18 @@ pub type Climb {
   pub readonly ticks: Int = 0,
   pub readonly charge: Int = 0,
   pub readonly snaps: Int = 0,
+  // Only a storm has one.
+  pub readonly jar: Jar? = none,
   chain: Int = 0,
   last_catch_tick: Int = 0,
 }
   claim 0 <= @last_catch_tick <= @ticks
+  claim @charge >= 0 and @chain >= 0
 
-pub fn Climb.new(tower: Tower, fireflies: [Firefly]) -> Climb {
+pub fn Climb.new(tower: Tower, fireflies: [Firefly], jar: Jar? = none) -> Climb {
   claim result.charge == 0 and result.chain == 0 and result.snaps == 0
 
-  Climb { spark: Spark(tower), fireflies }
+  Climb { spark: Spark(tower), fireflies, jar }
 }
 
 pub fn Climb.is_finished(self) -> Bool {
@@ -61,6 +71,14 @@ pub fn Climb.is_finished(self) -> Bool {
   @spark.arc.height() >= @spark.tower.top() and @spark.is_lit()
 }
 
+pub fn Climb.is_lost(self) -> Bool {
+  claim result == (@jar == 0 and not @is_finished())
+
+  @jar == 0 and not @is_finished()
+}
+
+pub fn Climb.has_ended(self) -> Bool { @is_finished() or @is_lost() }
+
 pub fn Climb.caught_count(self) -> Int { @fireflies.count(firefly => firefly.is_caught()) }
 
 pub fn Climb.summary(self) -> Text {
@@ -69,7 +87,7 @@ pub fn Climb.summary(self) -> Text {
 
 pub fn Climb.tick(edit self, blowing: Side?) -> List<Event> {
   // The arc changes only by its own rules.
-  claim old @is_finished() or identical(@spark, (old @spark).after_tick(@breath))
+  claim old @has_ended() or identical(@spark, (old @spark).after_tick(@breath))
 
   // Not even a snap sets a caught firefly free.
   claim @fireflies.size == old @fireflies.size
@@ -83,7 +101,7 @@ pub fn Climb.tick(edit self, blowing: Side?) -> List<Event> {
   claim @charge == old @charge + catches.sum(worth)
 
   claim @keeps_chain(old self, catches)
-  claim if old @is_finished() { identical(self, old self) } else { @ticks == old @ticks + 1 }
+  claim if old @has_ended() { identical(self, old self) } else { @ticks == old @ticks + 1 }
 
   // Every snap is counted and announced, and the top is announced just as it's reached.
   claim @snaps
@@ -91,8 +109,25 @@ pub fn Climb.tick(edit self, blowing: Side?) -> List<Event> {
   claim result.count(event => event is :snapped(_)) == @snaps - old @snaps
   claim result.any(event => event is :finished) == (@is_finished() and not old @is_finished())
 
+  // The jar changes only by the rules in README.md, and its loss is announced just as it happens.
+  claim (@jar is none) == (old @jar is none)
+  claim if (old @jar) is some(before) and not old @has_ended() {
+    @jar is some(after)
+      and after == jar_after(before, @spark.is_lit(), @charge - old @charge, @snaps > old @snaps)
+  }
+
+  claim result.any(event => event is :guttered) == (@is_lost() and not old @is_lost())
+
+  // Only a firefly fills the jar, and neither a snap nor the dark can lose a storm.
+  claim if (old @jar) is some(before) and @jar is some(after) and after > before {
+    @caught_count() > old @caught_count()
+  }
+
+  claim if @is_lost() and not old @is_lost() { @spark.is_lit() and @snaps == old @snaps }
+
   var events = List<Event>()
-  if @is_finished() { return events }
+  if @has_ended() { return events }
+  (charge_before, snaps_before) = (copy @charge, copy @snaps)
   raise(edit @ticks)
   @breath += ((blowing?.sign else 0.0) - @breath).clamp(-breath_change, breath_change)
   before = @spark.points()
@@ -111,14 +146,28 @@ pub fn Climb.tick(edit self, blowing: Side?) -> List<Event> {
     invariant identical(catches_in(events), prizes[..i])
     invariant @charge == old @charge + prizes[..i].sum(worth)
     invariant events.count(event => event is :snapped(_)) == @snaps - old @snaps
-    invariant not events.any(event => event is :finished)
+    invariant not events.any(event => event is :finished | :guttered)
 
     raise(edit @charge, amount: prize.charge())
     events.push(:caught(prize))
   }
 
+  if edit @jar is some(jar) {
+    if @spark.is_lit() { jar = drained(jar) }
+    jar = refilled(jar, @charge - charge_before)
+    if @snaps > snaps_before { jar = spilled(jar) }
+  }
+
   if @is_finished() { events.push(:finished) }
+  if @is_lost() { events.push(:guttered) }
   events
+}
+
+// What README.md says that a tick leaves in the jar.
+spec fn jar_after(before: Int, is_alight: Bool, kilovolts: Int, has_snapped: Bool) -> Int {
+  burnt = if is_alight { before - 1 } else { before }
+  filled = min(burnt + 20 * kilovolts, 1800)
+  if has_snapped and filled > 60 { filled - min(120, filled - 60) } else { filled }
 }
 
 // A chain goes on if its last catch was at most 60 ticks ago, and otherwise starts again from 1.

@@ -4,6 +4,7 @@ import math { pi }
 import ./climb { Climb }
 import ./firefly { Firefly }
 import ./fixtures { Fan }
+import ./jar { Jar }
 import ./path { Segment }
 import ./tower { Tower }
 import ./vector { Side, Vector }
@@ -60,7 +61,7 @@ pub fn hint_at(floors: [Floor], height: F64) -> Text {
 }
 
 // A new climb up these floors, from the first to the last.
-pub fn stack(floors: [Floor]) -> Climb {
+pub fn stack(floors: [Floor], jar: Jar? = none) -> Climb {
   var fans = List<Fan>(), baffles = List<Segment>(), fireflies = List<Firefly>(), base = Vector {}
   for floor in floors {
     for fan in floor.fans { fans.push(Fan { ..fan, height: base.y + fan.height }) }
@@ -76,7 +77,7 @@ pub fn stack(floors: [Floor]) -> Climb {
   }
 
   (left, right) = (electrode(floors, :left), electrode(floors, :right))
-  Climb(Tower { left, right, fans, baffles }, fireflies)
+  Climb(Tower { left, right, fans, baffles }, fireflies, jar: jar)
 }
 
 fn electrode(floors: [Floor], side: Side) -> Electrode {
