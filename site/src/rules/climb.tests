@@ -1,4 +1,5 @@
 import ./samples { ladder }
+import ./spark { spark_at_gap }
 
 fn climb_past(fireflies: [Firefly]) -> Climb {
   Climb(ladder([(0.0, 170.0), (700.0, 170.0)]), fireflies)
@@ -81,4 +82,9 @@ test "a queen who's caught a second after a worker is worth double, but not a ti
   _ = blow(edit climb, :right, ticks_apart - 1)
   catch_at_once(edit climb, :queen)
   expect climb.charge == charge
+}
+
+// The climb as it would be if its arc were struck at a gap part of the way up.
+pub fn climb_from_gap(climb: Climb, gap: F64) -> Climb {
+  Climb { ..climb, spark: spark_at_gap(climb.spark.tower, gap) }
 }

@@ -111,3 +111,65 @@ pub const funnel = Floor {
   baffles: [glass(Vector(300, 400), Vector(125, 570)), glass(Vector(-300, 400), Vector(-125, 570))],
   fireflies: [queen(135, 460), worker(-130, 250)],
 }
+
+// The six floors from here on are found only in storms.
+
+// The fan leans the arc on to a dead end, unless the player blows against it.
+pub const lure = Floor {
+  height: 880,
+  bends: [bend(200, -70, 80), bend(440, -80, 45), bend(690, -60, 95)],
+  forks: [Fork { side: :left, from: 230, through: [Vector(-205, 450)] }],
+  fans: [fan(230, :left)],
+  fireflies: [worker(-225, 480), worker(135, 660), worker(155, 695), worker(140, 730)],
+}
+
+// Each trunk has an outer branch. One leads to three workers, and the other to a queen in a draft.
+pub const lyre = Floor {
+  height: 900,
+  bends: [bend(180, -70, 70), bend(470, -55, 55), bend(740, -75, 75)],
+  forks: [
+    Fork { side: :right, from: 190, through: [Vector(190, 430), Vector(150, 600)], to: 800 },
+    Fork { side: :left, from: 190, through: [Vector(-190, 430), Vector(-150, 600)], to: 800 },
+  ],
+  fans: [fan(640, :left)],
+  fireflies: [worker(225, 455), worker(235, 490), worker(210, 520), queen(-200, 660)],
+}
+
+// Glass lies across the way, and the inner branch goes round it.
+pub const island = Floor {
+  height: 940,
+  bends: [bend(190, -70, 80), bend(500, -150, 195), bend(760, -70, 90)],
+  forks: [Fork { side: :left, from: 200, through: [Vector(60, 440), Vector(60, 560)], to: 800 }],
+  baffles: [glass(Vector(-70, 500), Vector(-20, 500))],
+  fireflies: [worker(240, 520), worker(235, 570), worker(200, 615)],
+}
+
+// The fan presses the arc against a long pane, and the fireflies wait just over its top.
+pub const flue = Floor {
+  height: 840,
+  bends: [bend(190, -80, 60), bend(450, -90, 55), bend(660, -70, 80)],
+  fans: [fan(330, :right)],
+  baffles: [glass(Vector(125, 190), Vector(125, 460))],
+  fireflies: [worker(130, 585), worker(155, 615), worker(135, 645)],
+}
+
+// A fan blows the arc in under each of two shelves, and a queen hovers in the lull between them.
+pub const louvers = Floor {
+  height: 1000,
+  bends: [bend(220, -60, 85), bend(480, -75, 75), bend(760, -90, 60)],
+  fans: [fan(250, :right), fan(720, :left)],
+  baffles: [glass(Vector(150, 440), Vector(340, 360)), glass(Vector(-135, 820), Vector(-340, 740))],
+  fireflies: [worker(195, 295), worker(190, 335), queen(110, 590)],
+}
+
+// A fan helps the arc off a post, and a late branch then swings out to a queen.
+pub const alembic = Floor {
+  height: 1060,
+  bends: [bend(200, -66, 66), bend(380, -66, 66), bend(600, -90, 70), bend(820, -20, 80)],
+  forks: [Fork { side: :right, from: 600, through: [Vector(185, 800)], to: 980 }],
+  fans: [fan(290, :left)],
+  baffles: [glass(Vector(0, 270), Vector(0, 300))],
+  fireflies: [worker(-135, 345), queen(195, 860)],
+}
+
+pub const storm_kinds: List<Floor> = [lure, lyre, island, flue, louvers, alembic]

@@ -1,6 +1,7 @@
 // The hints' advice has to work, with the loose timing of a person who has just read it.
-import ./climb { Climb }
+import ./climb { Climb, climb_from_gap }
 import ./floor { stack }
+import ./pilot { known_kinds, pass_floor }
 
 // One try at a floor, blowing right at the ticks that are picked.
 fn try_floor(floor: Floor, is_blowing: fn(Int) -> Bool) -> Climb {
@@ -70,4 +71,37 @@ test "a foot that takes the dead end jumps back, and the climb goes on" {
   }
 
   expect was_stranded and climb.is_finished()
+}
+
+test "each storm kind has fireflies, and at least two of a fork, a fan and glass" {
+  expect storm_kinds.size == 6
+  for kind in storm_kinds {
+    expect not kind.fireflies.is_empty()
+    expect [kind.forks.size, kind.fans.size, kind.baffles.size].count(size => size > 0) >= 2
+  }
+}
+
+fn can_be_passed(floor: Floor, base: F64) -> Bool {
+  below = Floor { height: base, bends: [bend(base / 2.0, -200, 200)] }
+  var climb = climb_from_gap(stack([below, floor]), base)
+  pass_floor(edit climb, floor, base) is not none and climb.is_finished()
+}
+
+// The wires wander by their height in the tower, so a floor is a little different in each place.
+test "wherever a floor stands, and either way round, it can be passed without a snap" {
+  set_time_limit(5m)
+  kind = known_kinds()[each(0..20)]
+  for base in 640..13_000 by 820 {
+    expect can_be_passed(kind, F64(base)) and can_be_passed(kind.mirrored(), F64(base))
+  }
+}
+
+test "the island snaps an arc that's left alone, and the lure strands it" {
+  expect puff(island, 0, 0).snaps == 1
+  var climb = stack([lure])
+  for _ in 0..400 {
+    if not climb.spark.tower.left.strands(climb.spark.arc.left) { _ = climb.tick(none) }
+  }
+
+  expect climb.spark.tower.left.strands(climb.spark.arc.left)
 }

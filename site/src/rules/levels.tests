@@ -1,5 +1,5 @@
 import ./climb { Climb }
-import ./floor { stack }
+import ./floor { Floor, stack }
 import ./floors
 import ./path { Segment }
 import ./tower { half_width, narrow }
@@ -18,16 +18,22 @@ fn touches(point: Vector, electrode: Electrode) -> Bool {
   wires_of(electrode).any(wire => pieces(wire.points).any(piece => piece.distance_to(point) < 1e-6))
 }
 
-fn floor_heights(level: Level) -> List<F64> {
+// The five towers' floors, and then the storm kinds both ways round.
+fn floor_plans() -> List<List<Floor>> {
+  Level.all.map(level => level.floors())
+    + [floors.storm_kinds + floors.storm_kinds.map(kind => kind.mirrored())]
+}
+
+fn floor_heights(plan: [Floor]) -> List<F64> {
   var heights: List<F64> = [0.0]
-  for i, floor in level.floors() { heights.push(heights[i] + floor.height) }
+  for i, floor in plan { heights.push(heights[i] + floor.height) }
   heights
 }
 
 test "opposite wires never meet, and are narrow only at the gaps between floors" {
-  for level in Level.all {
-    tower = stack(level.floors()).spark.tower
-    gaps = floor_heights(level)
+  for plan in floor_plans() {
+    tower = stack(plan).spark.tower
+    gaps = floor_heights(plan)
     expect tower.gaps() == gaps
     for point in wires_of(tower.left).flat_map(wire => wire.points) {
       for right in wires_of(tower.right).filter(wire => wire.spans(point.y)) {
@@ -40,8 +46,8 @@ test "opposite wires never meet, and are narrow only at the gaps between floors"
 }
 
 test "every wire runs upward inside the walls, and clear of the glass" {
-  for level in Level.all {
-    tower = stack(level.floors()).spark.tower
+  for plan in floor_plans() {
+    tower = stack(plan).spark.tower
     for piece in (wires_of(tower.left) + wires_of(tower.right)).flat_map(
       wire => pieces(wire.points)
     ) {
@@ -74,7 +80,7 @@ test "however it's blown, the arc stays on its wires and out of the glass" (
   puffs: List<(Side?, u8)>,
 ) {
   set_time_limit(5m)
-  choices = Level.all.flat_map(level => level.floors())
+  choices = floor_plans().flat_map(plan => plan)
   var climb = stack([choices[Int(pick) % choices.size]])
   while climb.ticks < 700 and not climb.is_finished() {
     for (blowing, ticks) in puffs {

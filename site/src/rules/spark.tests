@@ -83,3 +83,7 @@ test "a gap that only one foot has reached isn't passed, and the arc restarts be
   _ = run_until(edit spark, :struck)
   expect spark.arc.left.height == restart and spark.arc.right.height == restart
 }
+
+pub fn spark_at_gap(tower: Tower, gap: F64) -> Spark {
+  Spark { tower, arc: struck_at(tower, gap), highest: gap }
+}
