@@ -2,6 +2,7 @@ import ./climb { Climb }
 import ./floor { Floor, stack }
 import ./floors
 import ./path { Segment }
+import ./storm { storm_floors }
 import ./tower { half_width, narrow }
 import ./vector { Side, Vector }
 import ./wire { Electrode, Wire }
@@ -18,10 +19,11 @@ fn touches(point: Vector, electrode: Electrode) -> Bool {
   wires_of(electrode).any(wire => pieces(wire.points).any(piece => piece.distance_to(point) < 1e-6))
 }
 
-// The five towers' floors, and then the storm kinds both ways round.
+// The five towers' floors, the storm kinds both ways round, and three storms.
 fn floor_plans() -> List<List<Floor>> {
   Level.all.map(level => level.floors())
     + [floors.storm_kinds + floors.storm_kinds.map(kind => kind.mirrored())]
+    + [storm_floors(1), storm_floors(20270108), storm_floors(99999999)]
 }
 
 fn floor_heights(plan: [Floor]) -> List<F64> {

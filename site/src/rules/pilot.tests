@@ -70,3 +70,14 @@ pub fn pass_floor(edit climb: Climb, floor: Floor, base: F64) -> List<Side?>? {
 
   none
 }
+
+// The breaths that take a new climb up its floors with no snap, or none if the pilot can't.
+pub fn pass_floors(edit climb: Climb, plan: [Floor]) -> List<Side?>? {
+  var breaths = List<Side?>(), base = 0.0
+  for floor in plan {
+    breaths.append(try pass_floor(edit climb, floor, base))
+    base += floor.height
+  }
+
+  breaths
+}
