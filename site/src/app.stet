@@ -55,7 +55,7 @@ view PauseMenu() {
     <div class="stack">
       <h2>"Paused"</h2>
       <button class="primary" autofocus on.click={game.resume()}>"Resume"</button>
-      <button on.click={game.start(game.ascent.level)}>"Start over"</button>
+      <button on.click={game.start_over()}>"Start over"</button>
       <button on.click={game.show_title()}>"Choose a tower"</button>
       <shortcuts.Sheet commands={commands}/>
     </div>
@@ -88,6 +88,6 @@ fn run_shortcut(event: KeyEvent) {
   match command {
     :pause => if game.phase == :paused { game.resume() } else { game.pause() }
     :mute => sound.toggle()
-    :restart => if game.phase is :climbing | :paused { game.start(game.ascent.level) }
+    :restart => if game.phase is :climbing | :paused { game.start_over() }
   }
 }

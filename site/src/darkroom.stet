@@ -10,7 +10,8 @@ import ./seals { SealMark }
 
 pub view Darkroom() {
   var has_save_failed = false
-  live level = game.ascent.level
+  live course = game.ascent.course
+  live next = if @course is :tower(level) { level.next() } else { none }
 
   <section class="darkroom">
     <div class="print">
@@ -24,19 +25,27 @@ pub view Darkroom() {
       </Zoomable>
     </div>
     <div class="report stack">
-      <h1><small>"You have climbed"</small> " {@level.title}"</h1>
-      <Tally/>
-      <SealList/>
+      match @course {
+        :tower(level) => {
+          <h1><small>"You have climbed"</small> " {level.title}"</h1>
+          <Tally/>
+          <SealList/>
+        }
+        :storm(_) => {
+          <h1>{@course.heading()}</h1>
+          <Tally/>
+        }
+      }
       <p class="keeping">"The picture is kept only if you save it."</p>
       <div class="choices">
-        if @level.next() is some(next) {
-          <button class="primary" autofocus on.click={game.start(next)}>"Next tower"</button>
+        if @next is some(next) {
+          <button class="primary" autofocus on.click={game.start(:tower(next))}>
+            "Next tower"
+          </button>
         }
         <button on.click={@has_save_failed = not await save_print()}>"Save picture"</button>
-        <button on.click={game.start(@level)}>"Climb again"</button>
-        <button autofocus={@level.next() is none} on.click={game.show_title()}>
-          "Choose a tower"
-        </button>
+        <button on.click={game.start_over()}>"Climb again"</button>
+        <button autofocus={@next is none} on.click={game.show_title()}>"Choose a tower"</button>
       </div>
       if @has_save_failed {
         <p role="alert">"This browser couldn't make a file of the picture."</p>
@@ -80,7 +89,7 @@ fn full_size_print() -> HTMLCanvasElement {
 }
 
 fn save_print() -> Bool {
-  name = "climbing-spark-{game.ascent.level.name}.png"
+  name = "climbing-spark-{game.ascent.course.name()}.png"
   picture = await full_size_print().blob("image/png") else return false
   Files.download(File([picture], name, type: "image/png"))
   true

@@ -1,29 +1,43 @@
 // The game that's on the screen, and the clock that drives it.
+import router
 import ./controls
 import ./notebook
 import ./rules/ascent { Ascent }
+import ./rules/course { Course }
 import ./rules/levels { Level }
 import ./rules/pace { Pace }
 import ./rules/routes { route_breath }
+import ./rules/storm { last_storm }
 import ./sound
 
 // Behind the title, the towers climb themselves.
 pub type Phase = title | climbing | paused | finished
 
 pub var phase = Phase.title
-pub var ascent = Ascent(Level.cellar)
+pub var ascent = Ascent(:tower(Level.cellar))
 pub var climbs_started = 0
 var pace = Pace()
 
-pub fn start(level: Level) {
+pub fn start(course: Course) {
   sound.wake()
   @climbs_started += 1
-  @ascent = Ascent(level)
+  @ascent = Ascent(course)
   enter(:climbing)
+  match course {
+    :storm(number) => router.replace("/?storm={number}")
+    :tower(_) => if storm_in_address() is not none { router.replace("/") }
+  }
 }
 
+pub fn start_over() { start(copy @ascent.course) }
+
+pub fn start_random_storm() { start(:storm(1 + Random.below(last_storm))) }
+
+// Anyone can write an address, so this may not be a number.
+pub fn storm_in_address() -> Text? { router.query("storm") }
+
 pub fn show_title() {
-  @ascent = Ascent(Level.cellar)
+  @ascent = Ascent(:tower(Level.cellar))
   enter(:title)
 }
 
@@ -60,8 +74,9 @@ pub fn advance(seconds: F64) {
 }
 
 fn demonstrate() {
-  _ = @ascent.tick(route_breath(@ascent.level, @ascent.climb.ticks))
-  if @ascent.is_over() { @ascent = Ascent(@ascent.level.next() else Level.cellar) }
+  :tower(level) = copy @ascent.course else panic("the title shows only towers")
+  _ = @ascent.tick(route_breath(level, @ascent.climb.ticks))
+  if @ascent.is_over() { @ascent = Ascent(:tower(level.next() else Level.cellar)) }
 }
 
 fn play() {

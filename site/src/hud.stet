@@ -4,8 +4,8 @@ import ./game
 import ./rules/floor { hint_at }
 import ./rules/vector { Side }
 
-live level = game.ascent.level
-live floors = @level.floors()
+live course = game.ascent.course
+live floors = @course.floors()
 live is_lit = game.ascent.climb.spark.is_lit()
 live percent = game.ascent.climb.spark.length_percent()
 
@@ -18,7 +18,7 @@ live hint = if @is_lit {
 pub view Hud() {
   <div class="readouts">
     <section class="hud">
-      <h1>"{@level.numeral} · {@level.title}"</h1>
+      <h1>{@course.heading()}</h1>
       <Tally/>
       <div class="gauge" class.straining={game.ascent.climb.spark.is_straining()}>
         <span id="length-label">"Length"</span>

@@ -12,12 +12,17 @@ fn Notebook.best_for(self, level: Level) -> Honors { @best.get(level.name) else 
 
 // This takes the whole ascent, so that a caller can't pair a climb with some other tower.
 fn Notebook.add(edit self, ascent: Ascent) {
-  claim @best_for(ascent.level) == earned_by(ascent.climb).joined(old @best_for(ascent.level))
-  claim every other: Level {
-    if other != ascent.level { @best_for(other) == old @best_for(other) }
+  claim if ascent.course is :tower(level) {
+    @best_for(level) == earned_by(ascent.climb).joined(old @best_for(level))
   }
 
-  @best[ascent.level.name] = earned_by(ascent.climb).joined(@best_for(ascent.level))
+  // So a storm changes none of them.
+  claim every other: Level {
+    if ascent.course != :tower(other) { @best_for(other) == old @best_for(other) }
+  }
+
+  :tower(level) = ascent.course else return
+  @best[level.name] = earned_by(ascent.climb).joined(@best_for(level))
 }
 
 live saved = storage.slot("climbing-spark", Notebook {})

@@ -18,6 +18,13 @@ pub fn start(level: Level) -> BrowserTab {
   tab
 }
 
+pub fn start_storm(number: Int) -> BrowserTab {
+  tab = open_game()
+  tab.type("Storm number", "{number}")
+  tab.click("Start storm")
+  tab
+}
+
 pub fn hold(tab: BrowserTab, key: Str, time: Duration) {
   tab.key_down(key)
   wait(time)

@@ -46,7 +46,7 @@ fn animate(canvas: HTMLCanvasElement) {
 // On the title screen, the arc moves out from behind the words.
 fn anchor(is_wide: Bool) -> Vector {
   if game.phase != :title { return Vector(0.5, 0.3) }
-  if is_wide { Vector(0.67, 0.3) } else { Vector(0.5, 0.48) }
+  if is_wide { Vector(0.67, 0.3) } else { Vector(0.5, 0.6) }
 }
 
 fn fit_to_window(canvas: HTMLCanvasElement) {

@@ -34,7 +34,7 @@ test "a frame that stalls for a second plays just a tenth of one" {
   wait(2s)
   tab.click(css("#tower-cellar"))
   tab.key_down("right")
-  var twin = Ascent(:cellar)
+  var twin = Ascent(:tower(:cellar))
   for _ in 0..8 {
     wait(1s)
     for _ in 0..6 { _ = twin.tick(:right) }

@@ -48,10 +48,11 @@ nav { display: grid; gap: 0.5rem }
 
 @media (orientation: portrait) {
   .title {
-    align-content: space-between;
+    grid-template-rows: 1fr;
+    gap: 1rem;
     width: 100%;
     padding: 1.25rem;
-    background: linear-gradient(#07060ff2 12rem, transparent 17rem calc(100% - 21rem), #07060f calc(100% - 17rem));
+    background: linear-gradient(#07060ff2 12rem, transparent 15rem calc(100% - 30rem), #07060f calc(100% - 27rem));
   }
 
   h1 { font-size: 2.5rem }

@@ -1,9 +1,10 @@
-// The first screen, where a tower is chosen.
+// The first screen, where a tower or a storm is chosen.
 import ./game
 import ./notebook
 import ./rules/honors { Seal }
 import ./rules/levels { Level }
 import ./seals { SealMark }
+import ./storm_picker { StormPicker }
 
 pub view Title() {
   <section class="title">
@@ -20,6 +21,7 @@ pub view Title() {
     <nav aria-label="Towers">
       for level in Level.all { <TowerButton level={level}/> }
     </nav>
+    <StormPicker/>
   </section>
 }
 
@@ -29,8 +31,8 @@ view TowerButton(level: Level) {
   <button
     class="plain tower"
     id="tower-{level.name}"
-    autofocus={level == :cellar}
-    on.click={game.start(level)}
+    autofocus={level == :cellar and game.storm_in_address() is none}
+    on.click={game.start(:tower(level))}
   >
     <span class="numeral">{level.numeral}</span>
     <span class="name">

@@ -16,7 +16,7 @@ pub type Watch {
   window: Vector = Vector(640.0, 385.0),
 }
 
-pub fn Watch.new(level: Level) -> Watch { Watch { tab: start(level), twin: Ascent(level) } }
+pub fn Watch.new(level: Level) -> Watch { Watch { tab: start(level), twin: Ascent(:tower(level)) } }
 
 pub fn Watch.spark(self) -> read Spark { @twin.climb.spark }
 
@@ -44,8 +44,9 @@ pub fn Watch.blow_until(edit self, side: Side?, tick: Int) {
 }
 
 pub fn Watch.follow_route_until(edit self, tick: Int) {
+  :tower(level) = copy @twin.course else panic("only a tower has a route")
   while @twin.clock < tick {
-    @blow(route_breath(@twin.level, @twin.clock))
+    @blow(route_breath(level, @twin.clock))
     @play_frame()
   }
 }

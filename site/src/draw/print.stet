@@ -75,11 +75,12 @@ fn draw_panel(pen: Pen, camera: Camera, ascent: Ascent) {
 fn draw_caption(pen: Pen, width: F64, baseline: F64, ascent: Ascent) {
   pen.fill_style = "#3a2f2a"
   pen.font = "italic 46px Georgia, serif"
-  pen.fill_text(
-    "The Climbing Spark, plate {ascent.level.numeral}. {ascent.level.title}",
-    margin,
-    baseline,
-  )
+  name = match ascent.course {
+    :tower(level) => "plate {level.numeral}. {level.title}"
+    :storm(number) => "storm {number}"
+  }
+
+  pen.fill_text("The Climbing Spark, {name}", margin, baseline)
   pen.text_align = :right
   pen.fill_text(ascent.climb.summary(), width - margin, baseline)
 }

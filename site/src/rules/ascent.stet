@@ -1,9 +1,9 @@
 // A climb as the player sees it: with its picture, the camera's height and what has just happened.
 import ./climb { Climb, Event }
 import ./counting { count_overflowed, raise }
+import ./course { Course }
 import ./exposure { Exposure }
 import ./floor { stack }
-import ./levels { Level }
 import ./spark { Spark, relight_ticks }
 import ./vector { Side, Vector }
 
@@ -42,7 +42,7 @@ pub fn Flash.score_place(self) -> Vector? {
 }
 
 pub type Ascent {
-  pub readonly level: Level,
+  pub readonly course: Course,
   pub readonly climb: Climb,
   pub readonly exposure: Exposure = Exposure(),
   pub readonly flashes: List<Flash> = [],
@@ -51,6 +51,8 @@ pub type Ascent {
   // The height that the camera is looking at.
   pub readonly focus: F64 = 0.0,
 }
+  // A storm has a jar, and none of the five towers does.
+  claim (@climb.jar is not none) == (@course is :storm(_))
   // The picture shows every failed try, up to 900 of them.
   claim min(@exposure.snaps_shown(), 900) == min(@climb.snaps, 900)
   // For the last 15 ticks of the dark, the camera is on the gap where the arc will be struck.
@@ -58,7 +60,12 @@ pub type Ascent {
     @climb.spark.tower.is_highest_gap_passed(@focus, @climb.spark.highest)
   }
 
-pub fn Ascent.new(level: Level) -> Ascent { Ascent { level, climb: stack(level.floors()) } }
+pub fn Ascent.new(course: Course) -> Ascent {
+  claim result.course == course
+  claim if course is :storm(_) { result.climb.jar == 1800 }
+
+  Ascent { course, climb: stack(course.floors(), jar: course.starting_jar()) }
+}
 
 pub fn Ascent.tick(edit self, blowing: Side?) -> List<Event> {
   // A panic or an endless loop here would freeze the game, and would satisfy every other claim.
@@ -67,7 +74,7 @@ pub fn Ascent.tick(edit self, blowing: Side?) -> List<Event> {
 
   // The arc lives just one tick for each of the game's.
   claim Spark.tick.calls.size == if old @climb.has_ended() { 0 } else { 1 }
-  claim @level == old @level
+  claim @course == old @course
 
   // Nothing else moves or replaces it, so its rules hold for the arc that the player sees.
   spec before = old @climb.spark

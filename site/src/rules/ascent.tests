@@ -1,4 +1,5 @@
 import ./climb { Catch }
+import ./levels { Level }
 import ./routes { route_breath }
 
 // The widest window shows 231 below the camera's height, and no panel covers the 340 above it.
@@ -10,7 +11,7 @@ test "wherever the arc snaps, the snap is seen, then the gap, and then the new a
   side: Side,
 ) {
   set_time_limit(10m)
-  var ascent = Ascent(level)
+  var ascent = Ascent(:tower(level))
   while ascent.climb.snaps == 0 {
     if ascent.climb.is_finished() { return }
     is_on_route = ascent.clock < 20 * Int(route_beats)
@@ -37,7 +38,7 @@ fn are_scores_apart(flashes: [Flash]) -> Bool {
 }
 
 test "the scores of the fourth tower's first three catches never overlap" {
-  var ascent = Ascent(:gallery), catch_ticks = List<Int>()
+  var ascent = Ascent(:tower(:gallery)), catch_ticks = List<Int>()
   while ascent.clock < 345 {
     events = ascent.tick(route_breath(:gallery, ascent.clock))
     if events.any(event => event is :caught(_)) { catch_ticks.push(ascent.clock) }

@@ -2,7 +2,7 @@ import ./ascent { Ascent }
 
 test "every tower can be climbed with no snap, catching every firefly" {
   for level in Level.all {
-    var ascent = Ascent(level)
+    var ascent = Ascent(:tower(level))
     while not ascent.is_over() {
       _ = ascent.tick(route_breath(level, ascent.climb.ticks))
       expect ascent.climb.snaps == 0
@@ -14,7 +14,7 @@ test "every tower can be climbed with no snap, catching every firefly" {
 
 test "only the first tower can be climbed by doing nothing" {
   for level in Level.all {
-    var ascent = Ascent(level)
+    var ascent = Ascent(:tower(level))
     while not ascent.is_over() and ascent.climb.snaps < 2 { _ = ascent.tick(none) }
     expect ascent.is_over() == (level == :cellar)
   }
@@ -22,7 +22,7 @@ test "only the first tower can be climbed by doing nothing" {
 
 // Blows in uneven puffs for 3000 ticks. It gives the ticks of the jumps and snaps, and the charge.
 fn puffed_climb(level: Level) -> (List<Int>, List<Int>, Int) {
-  var ascent = Ascent(level), jumps = List<Int>(), snaps = List<Int>()
+  var ascent = Ascent(:tower(level)), jumps = List<Int>(), snaps = List<Int>()
   puffs: List<Side?> = [Side.right, none, Side.left, Side.left, none, Side.right, none]
   while ascent.clock < 3000 {
     for event in ascent.tick(puffs[ascent.clock / 67 % puffs.size]) {

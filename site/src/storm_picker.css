@@ -1,0 +1,11 @@
+.storms { display: grid; gap: 0.5rem }
+
+h2 { font: 400 1.3rem/1.2 var(--font-heading); color: var(--brass) }
+h2 small { margin-left: 0.3rem; font-size: 0.9rem; color: var(--faded) }
+
+.pair, form { display: grid; grid-template-columns: repeat(2, minmax(0, 1fr)); gap: 0.5rem }
+
+form > * { width: 100% }
+input { border-color: var(--rim); background: #07060fe0 }
+
+#refusal { font-size: 0.95rem; color: #ffb3ab }
