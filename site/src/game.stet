@@ -82,7 +82,7 @@ fn demonstrate() {
 fn play() {
   events = @ascent.tick(controls.blowing)
   for event in events { sound.announce(event) }
-  sound.hum(@ascent.climb.spark)
+  if @ascent.climb.is_lost() { sound.hush() } else { sound.hum(@ascent.climb.spark) }
   if events.has(:finished) { notebook.note(@ascent) }
   if @ascent.is_over() { enter(:finished) }
 }

@@ -83,6 +83,9 @@ p.showing {
   .hud .tally div dd, .hud .tally div:first-child dd { font-size: 1.1rem }
   .hud dt, .gauge span { font-size: 0.65rem; letter-spacing: 0.06em }
   p.showing { padding: 0.25rem 0.6rem; font-size: 0.9rem }
+
+  /* The jar and the floors take the place of the figures that matter less in a storm. */
+  .storm .minor { display: none }
 }
 
 /* With no room beside the tower, the gauges make a bar across the top. */
@@ -100,6 +103,7 @@ p.showing {
     border-radius: 0;
   }
 
+  .hud.storm { gap: 0.25rem 0.75rem }
   h1 { display: none }
   .hud .tally div:first-child { flex-basis: auto }
   .hud .tally div dd, .hud .tally div:first-child dd { font-size: 1.1rem }

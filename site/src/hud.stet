@@ -1,26 +1,37 @@
 // The figures and hints that show during a climb.
 import ./controls
 import ./game
+import ./jar_gauge { JarGauge }
 import ./rules/floor { hint_at }
+import ./rules/jar { is_low }
 import ./rules/vector { Side }
 
 live course = game.ascent.course
 live floors = @course.floors()
 live is_lit = game.ascent.climb.spark.is_lit()
-live percent = game.ascent.climb.spark.length_percent()
+live is_lost = game.ascent.climb.is_lost()
+live percent = if @is_lost { 0 } else { game.ascent.climb.spark.length_percent() }
 
-live hint = if @is_lit {
-  hint_at(@floors, game.ascent.climb.spark.arc.height())
-} else {
+live is_running_out =
+  game.ascent.climb.jar is some(jar) and is_low(jar) and not game.ascent.climb.has_ended()
+
+live hint = if @is_lost {
+  "The jar is empty, and the arc gutters out."
+} else if not @is_lit {
   "Snap! Back to the last narrow gap."
+} else if @is_running_out {
+  "The jar is low! Catch a firefly."
+} else {
+  hint_at(@floors, game.ascent.climb.spark.arc.height())
 }
 
 pub view Hud() {
   <div class="readouts">
-    <section class="hud">
+    <section class="hud" class.storm={@course is :storm(_)}>
       <h1>{@course.heading()}</h1>
+      if game.ascent.climb.jar is some(jar) { <JarGauge jar={jar} splash={game.ascent.splash}/> }
       <Tally/>
-      <div class="gauge" class.straining={game.ascent.climb.spark.is_straining()}>
+      <div class="gauge" class.straining={not @is_lost and game.ascent.climb.spark.is_straining()}>
         <span id="length-label">"Length"</span>
         <div role="meter" aria-labelledby="length-label" aria-valuenow={@percent}>
           <div style.width="{100 - @percent}%"></div>
@@ -38,11 +49,17 @@ pub view Hud() {
 pub view Tally() {
   <dl class="tally">
     <div><dt>"Charge"</dt><dd>"{game.ascent.climb.charge} kV"</dd></div>
-    <div>
+    if @course is :storm(_) {
+      <div>
+        <dt>"Floors"</dt>
+        <dd id="floors">"{game.ascent.floors_passed()} of {game.ascent.floor_tops.size}"</dd>
+      </div>
+    }
+    <div class="minor">
       <dt>"Fireflies"</dt>
       <dd>"{game.ascent.climb.caught_count()} of {game.ascent.climb.fireflies.size}"</dd>
     </div>
-    <div><dt>"Snaps"</dt><dd>"{game.ascent.climb.snaps}"</dd></div>
+    <div class="minor"><dt>"Snaps"</dt><dd>"{game.ascent.climb.snaps}"</dd></div>
   </dl>
 }
 

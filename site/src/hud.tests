@@ -1,5 +1,5 @@
-import test_tabs { BoundingBox, css, role }
-import ./playing { start }
+import test_tabs { BoundingBox, BrowserTab, css, role }
+import ./playing { start, start_storm }
 import ./rules/path { Segment }
 import ./watching { Watch }
 
@@ -29,7 +29,17 @@ test "the panels keep clear of the arc and of each other, whatever the window's 
   set_time_limit(5m)
 
   // This tower begins with one of the longest hints.
-  tab = start(:stair)
+  expect_panels_clear(start(:stair), is_storm: false)
+}
+
+test "so do a storm's, with the longest number, and its jar and floors always show" {
+  set_time_limit(5m)
+  tab = start_storm(99999999)
+  expect tab.has_text(role(:status), "jar")
+  expect_panels_clear(tab, is_storm: true)
+}
+
+fn expect_panels_clear(tab: BrowserTab, is_storm: Bool) {
   for width in widths {
     for height in heights.filter(other => max(width, other) >= 450) {
       tab.resize(width, height)
@@ -38,7 +48,10 @@ test "the panels keep clear of the arc and of each other, whatever the window's 
       expect tab.bounding_boxes(css(".hud, .showing, .corner, #plate"))
         .all(panel => not panel.overlaps(field))
       expect are_apart(tab.bounding_boxes(css(".hud, .showing, .bellows, #plate")))
-      expect are_apart(tab.bounding_boxes(css(".tally div, .gauge, .showing, .corner")))
+      expect are_apart(tab.bounding_boxes(css(".tally div, .jar, .gauge, .showing, .corner")))
+      if not is_storm { continue }
+      (hud, figures) = (tab.bounding_box(css(".hud")), tab.bounding_boxes(css(".jar, #floors")))
+      expect figures.size == 2 and figures.all(box => box.x + box.width <= hud.x + hud.width)
     }
   }
 }

@@ -1,11 +1,12 @@
 // Plays a tower both on the page and in a twin of its game, which says where on the canvas to look.
 import test_tabs { BoundingBox, BrowserTab, TestColor, css, wait }
-import ./playing { start }
+import ./playing { start, start_storm }
 import ./rules/ascent { Ascent }
 import ./rules/levels { Level }
 import ./rules/path { Segment }
 import ./rules/routes { route_breath }
 import ./rules/spark { Spark }
+import ./rules/storm { StormNumber }
 import ./rules/vector { Side, Vector }
 
 pub type Watch {
@@ -17,6 +18,10 @@ pub type Watch {
 }
 
 pub fn Watch.new(level: Level) -> Watch { Watch { tab: start(level), twin: Ascent(:tower(level)) } }
+
+pub fn watch_storm(number: StormNumber) -> Watch {
+  Watch { tab: start_storm(number), twin: Ascent(:storm(number)) }
+}
 
 pub fn Watch.spark(self) -> read Spark { @twin.climb.spark }
 

@@ -34,7 +34,6 @@ pub fn draw_bolt(pen: Pen, points: [Vector], hue: F64, strength: F64) {
 }
 
 pub fn draw_arc(pen: Pen, spark: Spark, seed: Int) {
-  if not spark.is_lit() { return }
   (points, strain) = (spark.points(), spark.strain())
   hue = strain_hue(strain)
   draw_bolt(pen, crackled(points, seed, 1.5 + 4.0 * strain), hue, 1.0)
@@ -53,7 +52,6 @@ pub fn draw_spikes(pen: Pen, spark: Spark) {
 }
 
 pub fn draw_feet(pen: Pen, spark: Spark) {
-  if not spark.is_lit() { return }
   (points, hue) = (spark.points(), strain_hue(spark.strain()))
   for foot in [points[0], points[points.size - 1]] {
     glow(pen, foot, 30.0, hue, 0.9)

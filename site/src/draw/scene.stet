@@ -30,31 +30,37 @@ pub fn draw_scene(pen: Pen, camera: Camera, ascent: Ascent, is_calm: Bool) {
     for fan in spark.tower.fans { draw_fan_arrows(pen, fan) }
   }
 
-  draw_draft(pen, spark.arc.height() + 60.0, climb.breath, scenery_tick)
+  if not climb.is_lost() {
+    draw_draft(pen, spark.arc.height() + 60.0, climb.breath, scenery_tick)
+  }
+
   pen.global_composite_operation = :lighter
   draw_warm_trail(pen, ascent.exposure, ascent.clock)
-  draw_arc(pen, spark, seed)
+  if climb.is_burning() { draw_arc(pen, spark, seed) }
   for flash in ascent.flashes { draw_flash(pen, flash, spark, seed) }
 
   // Light adds up to white, so the glimmer is painted over it, to keep it green.
   pen.global_composite_operation = :source_over
-  draw_glimmer(pen, spark, seed)
-  draw_spikes(pen, spark)
-  pen.global_composite_operation = :lighter
-  draw_feet(pen, spark)
-  pen.global_composite_operation = :source_over
+  if climb.is_burning() {
+    draw_glimmer(pen, spark, seed)
+    draw_spikes(pen, spark)
+    pen.global_composite_operation = :lighter
+    draw_feet(pen, spark)
+    pen.global_composite_operation = :source_over
+  }
+
   for flash in ascent.flashes { draw_score(pen, camera, flash) }
 }
 
 fn draw_setting(pen: Pen, camera: Camera, climb: Climb, scenery_tick: Int) {
   spark = climb.spark
   middle = spark.arc.beads[spark.arc.beads.size / 2]
-  strain = if spark.is_lit() { spark.strain() } else { 0.0 }
+  strain = if climb.is_burning() { spark.strain() } else { 0.0 }
   draw_night(pen, camera)
   draw_masonry(pen, camera, roof_under(spark.tower.top()), middle, scenery_tick)
   draw_coil(pen, strain)
   draw_globes(pen, spark.tower.top())
-  if spark.is_lit() {
+  if climb.is_burning() {
     glow(pen, middle, 240.0 + 160.0 * strain, strain_hue(strain), 0.2)
   }
 }

@@ -3,7 +3,8 @@ import ./climb { Climb, Event }
 import ./counting { count_overflowed, raise }
 import ./course { Course }
 import ./exposure { Exposure }
-import ./floor { stack }
+import ./floor { stack, tops_of }
+import ./jar { Jar, drained }
 import ./spark { Spark, relight_ticks }
 import ./vector { Side, Vector }
 
@@ -41,11 +42,17 @@ pub fn Flash.score_place(self) -> Vector? {
   prize.place + Vector(0.0, 14.0 + @lift + 0.7 * F64(@age))
 }
 
+// The ticks that a catch has put in the jar, or that a snap has spilled, which are negative.
+pub data Splash { ticks: Int, age: Int = 0 }
+
 pub type Ascent {
   pub readonly course: Course,
   pub readonly climb: Climb,
+  pub readonly floor_tops: List<F64>,
   pub readonly exposure: Exposure = Exposure(),
   pub readonly flashes: List<Flash> = [],
+  // The latest one, for as long as a flash lasts.
+  pub readonly splash: Splash? = none,
   // Unlike the climb's own count of ticks, this runs on after its end.
   pub readonly clock: Int = 0,
   // The height that the camera is looking at.
@@ -64,8 +71,11 @@ pub fn Ascent.new(course: Course) -> Ascent {
   claim result.course == course
   claim if course is :storm(_) { result.climb.jar == 1800 }
 
-  Ascent { course, climb: stack(course.floors(), jar: course.starting_jar()) }
+  floors = course.floors()
+  Ascent { course, climb: stack(floors, jar: course.starting_jar()), floor_tops: tops_of(floors) }
 }
+
+pub fn Ascent.floors_passed(self) -> Int { @floor_tops.count(top => top <= @climb.spark.highest) }
 
 pub fn Ascent.tick(edit self, blowing: Side?) -> List<Event> {
   // A panic or an endless loop here would freeze the game, and would satisfy every other claim.
@@ -93,13 +103,24 @@ pub fn Ascent.tick(edit self, blowing: Side?) -> List<Event> {
   raise(edit @clock)
   for edit flash in @flashes { raise(edit flash.age) }
   @flashes.retain(flash => flash.age < flash_ticks)
+  if edit @splash is some(splash) { raise(edit splash.age) }
+  if @splash?.age == flash_ticks { @splash = none }
   @focus = next_focus(@focus, @climb.spark)
   if @climb.has_ended() { return [] }
 
+  jar_before = copy @climb.jar
   events = @climb.tick(blowing)
+  if splash_between(jar_before, @climb) is some(splash) { @splash = splash }
   @exposure.record(@climb, events)
   for event in events { @flashes.push(Flash(event, @flashes)) }
   events
+}
+
+// What a tick has done to the jar, apart from draining it.
+fn splash_between(jar_before: Jar?, climb: Climb) -> Splash? {
+  (before, after) = (try jar_before, try climb.jar)
+  ticks = after - (if climb.spark.is_lit() { drained(before) } else { before })
+  if ticks == 0 { none } else { Splash { ticks } }
 }
 
 // The camera trails a lit arc. In the dark, it glides from the snap to the gap.

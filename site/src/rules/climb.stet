@@ -79,6 +79,9 @@ pub fn Climb.is_lost(self) -> Bool {
 
 pub fn Climb.has_ended(self) -> Bool { @is_finished() or @is_lost() }
 
+// Whether there's an arc to see and hear.
+pub fn Climb.is_burning(self) -> Bool { @spark.is_lit() and not @is_lost() }
+
 pub fn Climb.caught_count(self) -> Int { @fireflies.count(firefly => firefly.is_caught()) }
 
 pub fn Climb.summary(self) -> Text {

@@ -60,6 +60,17 @@ pub fn hint_at(floors: [Floor], height: F64) -> Text {
   ""
 }
 
+// The height of the gap at the top of each floor.
+pub fn tops_of(floors: [Floor]) -> List<F64> {
+  var tops = List<F64>(), top = 0.0
+  for floor in floors {
+    top += floor.height
+    tops.push(top)
+  }
+
+  tops
+}
+
 // A new climb up these floors, from the first to the last.
 pub fn stack(floors: [Floor], jar: Jar? = none) -> Climb {
   var fans = List<Fan>(), baffles = List<Segment>(), fireflies = List<Firefly>(), base = Vector {}
