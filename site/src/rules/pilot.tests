@@ -13,7 +13,7 @@ data Puff { from: F64, to: F64, side: Side }
 fn left(from: F64, to: F64) -> Puff { Puff { from, to, side: :left } }
 fn right(from: F64, to: F64) -> Puff { Puff { from, to, side: :right } }
 
-// How an arc comes off a post depends on the slightest bend, so those floors have a second plan.
+// By a post or a fan, the slightest bend makes a difference, so some floors have several plans.
 const plans: List<(Floor, List<List<Puff>>)> = [
   (floors.vase, [[right(270, 380)]]),
   (floors.slalom, [[right(80, 220), left(480, 600)]]),
@@ -23,10 +23,10 @@ const plans: List<(Floor, List<List<Puff>>)> = [
   (floors.chasm, [[right(100, 200), left(430, 520)]]),
   (floors.detour, [[right(140, 180), right(320, 450)]]),
   (floors.dead_end, [[right(130, 200), right(330, 440)]]),
-  (floors.breeze, [[right(160, 190)]]),
+  (floors.breeze, [[right(160, 190)], [right(170, 200)]]),
   (floors.gale, [[right(150, 200), right(290, 410)]]),
-  (floors.crosswinds, [[left(190, 250), left(620, 710)]]),
-  (floors.post, [[right(310, 360)], [right(390, 430)]]),
+  (floors.crosswinds, [[left(190, 250), left(620, 710)], [left(210, 260), left(640, 720)]]),
+  (floors.post, [[right(310, 360)], [right(390, 430)], [right(380, 450)]]),
   (floors.cabinet, [[right(200, 310)]]),
   (floors.funnel, [[left(110, 290)]]),
   (floors.lure, [[right(160, 280), right(530, 640)]]),
@@ -46,10 +46,11 @@ pub fn is_of_kind(floor: Floor, kind: Floor) -> Bool {
   floor.hinted("") == kind or floor.hinted("") == kind.mirrored()
 }
 
-// Plays the floor that begins at `base`, by the first plan that doesn't snap. It gives the breath
-// for each step, or none if they all snap.
+// Plays the floor that begins at `base`, by the plan that earns the most without a snap. It gives
+// the breath for each step, or none if they all snap.
 pub fn pass_floor(edit climb: Climb, floor: Floor, base: F64) -> List<Side?>? {
   (kind, choices) = plans.first_where(((known, _)) => is_of_kind(floor, known)) else return none
+  var best: (Climb, List<Side?>)? = none
   for plan in choices {
     var rehearsal = copy climb, breaths = List<Side?>()
     while rehearsal.spark.highest < base + floor.height
@@ -62,13 +63,13 @@ pub fn pass_floor(edit climb: Climb, floor: Floor, base: F64) -> List<Side?>? {
       breaths.push(side)
     }
 
-    if rehearsal.snaps == climb.snaps {
-      climb = rehearsal
-      return breaths
-    }
+    to_beat = if best is some((other, _)) { other.charge } else { -1 }
+    if rehearsal.snaps == climb.snaps and rehearsal.charge > to_beat { best = (rehearsal, breaths) }
   }
 
-  none
+  (passed, route) = try best
+  climb = passed
+  route
 }
 
 // The breaths that take a new climb up its floors with no snap, or none if the pilot can't.

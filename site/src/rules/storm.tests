@@ -85,7 +85,7 @@ test "a number always deals the same floors" {
 
 test "a player who catches well wins with no snap" {
   set_time_limit(5m)
-  dealt = storm_floors(each(1, 2, 3, 4, 5, 6, 7, 8, 9, 10, 20270108, 99999999))
+  dealt = storm_floors(each(1, 2, 3, 4, 5, 6, 7, 8, 9, 10, 920, 20270108, 99999999))
   var climb = stack(dealt, jar: brim)
   expect pass_floors(edit climb, dealt) is not none
   expect climb.is_finished() and climb.snaps == 0
