@@ -10,8 +10,12 @@ import ./draw/wires { draw_wires }
 import ./game
 import ./rules/tower { half_width }
 import ./rules/vector { Vector }
+import ./stage { wants_calm }
 
 const plate_height = 1000.0
+
+// The plate shows the whole of a tower, but only this much of a storm, which is about five floors.
+const storm_view = 4200.0
 
 // The plate only adds what's new. So it's replaced whenever some of the picture is taken away.
 pub view Plate() {
@@ -27,11 +31,14 @@ pub view Plate() {
 }
 
 // The picture builds up off the screen, where even its faintest lines are wide enough to register.
+// It's on a `film` that's wound past a `gate`, which has the part that shows.
 fn expose(canvas: HTMLCanvasElement) {
-  picture = document.create_element("canvas")
-  picture.height = plate_height
-  pen = picture.get_context("2d") else return
-  var rows_shown = 0, has_grown = false
+  (film, gate) = (document.create_element("canvas"), document.create_element("canvas"))
+  pen = film.get_context("2d") else return
+  gate_pen = gate.get_context("2d") else return
+  gate.width = (2.0 * half_width * scale()).round()
+  gate.height = plate_height
+  var rows_shown = 0, row_shown = 0.0, has_grown = false
   loop {
     // A narrow window hides the plate.
     while canvas.client_height == 0 {
@@ -39,10 +46,16 @@ fn expose(canvas: HTMLCanvasElement) {
       _ = await Window.next_frame()
     }
 
-    rows = rows_needed(picture, F64(canvas.client_height))
-    if rows != rows_shown { begin(picture, pen, rows) }
-    if rows != rows_shown or has_grown { draw_scaled(canvas, picture, rows) }
+    rows = rows_needed(gate, F64(canvas.client_height))
+    if rows != rows_shown { begin(film, pen, F64(gate.width), rows) }
+    row = first_row(if wants_calm() { floor_base() } else { game.ascent.focus })
+    if rows != rows_shown or row != row_shown or has_grown {
+      gate_pen.draw_image(film, 0, -row)
+      draw_scaled(canvas, gate, rows)
+    }
+
     rows_shown = rows
+    row_shown = row
     (traces, catches) = (game.ascent.exposure.traces.size, game.ascent.exposure.catches.size)
     _ = await Window.next_frame()
     exposure = game.ascent.exposure
@@ -52,18 +65,37 @@ fn expose(canvas: HTMLCanvasElement) {
   }
 }
 
-fn begin(canvas: HTMLCanvasElement, pen: Pen, rows_shown: Int) {
-  tower = game.ascent.climb.spark.tower
-  scale = plate_height / (tower.top() + headroom - ground)
-  width = (2.0 * half_width * scale).round()
-  camera = Camera { width, height: plate_height, focus: ground, anchor: Vector(0.5, 0.0), scale }
-  canvas.width = width
+fn film_top() -> F64 { game.ascent.climb.spark.tower.top() + headroom }
+
+fn scale() -> F64 {
+  plate_height / (if game.ascent.course is :storm(_) { storm_view } else { film_top() - ground })
+}
+
+// The arc never goes back below this. For less motion, the plate follows it, a floor at a time.
+fn floor_base() -> F64 {
+  game.ascent.floor_tops[..game.ascent.floors_passed()].last() else 0.0
+}
+
+// The top row of the part of the film that has `height` in its middle, or as near as its ends
+// allow.
+fn first_row(height: F64) -> F64 {
+  last = (film_top() - ground) * scale() - plate_height
+  max(min((film_top() - height) * scale() - plate_height / 2.0, last), 0.0).round()
+}
+
+fn begin(film: HTMLCanvasElement, pen: Pen, width: F64, rows_shown: Int) {
+  // What can never show again is left off, so a restart costs no more on a high floor.
+  height = first_row(min(floor_base(), game.ascent.focus)) + plate_height
+  camera = Camera { width, height, focus: film_top(), anchor: Vector(0.5, 1.0), scale: scale() }
+  film.width = width
+  film.height = height
   pen.fill_style = "#07060f"
-  pen.fill_rect(0, 0, width, plate_height)
+  pen.fill_rect(0, 0, width, height)
   camera.aim(pen)
 
   // A wire that's thinner than one of the screen's pixels would hardly show.
-  draw_wires(pen, camera, tower, least_width: plate_height / F64(rows_shown) / scale)
+  least_width = plate_height / F64(rows_shown) / camera.scale
+  draw_wires(pen, camera, game.ascent.climb.spark.tower, least_width: least_width)
   pen.global_composite_operation = :lighter
   draw_exposure(pen, camera, game.ascent.exposure)
 }

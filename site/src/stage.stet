@@ -34,7 +34,7 @@ fn animate(canvas: HTMLCanvasElement) {
   var last_frame = await Window.next_frame()
   loop {
     now = await Window.next_frame()
-    is_calm = Window.matches_media("(prefers-reduced-motion: reduce)")
+    is_calm = wants_calm()
     if not (is_calm and game.phase == :title) { game.advance((now - last_frame) / 1000.0) }
     last_frame = now
     fit_to_window(canvas)
@@ -42,6 +42,8 @@ fn animate(canvas: HTMLCanvasElement) {
     draw_scene(pen, camera, game.ascent, is_calm)
   }
 }
+
+pub fn wants_calm() -> Bool { Window.matches_media("(prefers-reduced-motion: reduce)") }
 
 // On the title screen, the arc moves out from behind the words.
 fn anchor(is_wide: Bool) -> Vector {

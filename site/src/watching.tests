@@ -4,6 +4,7 @@ import ./playing { start, start_storm }
 import ./rules/ascent { Ascent }
 import ./rules/levels { Level }
 import ./rules/path { Segment }
+import ./rules/pilot { pass_floors, step_ticks }
 import ./rules/routes { route_breath }
 import ./rules/spark { Spark }
 import ./rules/storm { StormNumber }
@@ -14,6 +15,8 @@ pub type Watch {
   pub readonly twin: Ascent,
   blowing: Side? = none,
   frame_ticks: Int = 5,
+  // The pilot's breaths, once it has been asked for them.
+  flight: List<Side?> = [],
   window: Vector = Vector(640.0, 385.0),
 }
 
@@ -52,6 +55,19 @@ pub fn Watch.follow_route_until(edit self, tick: Int) {
   :tower(level) = copy @twin.course else panic("only a tower has a route")
   while @twin.clock < tick {
     @blow(route_breath(level, @twin.clock))
+    @play_frame()
+  }
+}
+
+// Plays as the pilot would have from the start.
+pub fn Watch.fly_until(edit self, is_done: fn(Ascent) -> Bool) {
+  if @flight.is_empty() {
+    var rehearsal = Ascent(@twin.course).climb
+    @flight = pass_floors(edit rehearsal, @twin.course.floors()) else panic("the pilot snaps")
+  }
+
+  while not is_done(@twin) {
+    @blow(@flight[@twin.clock / step_ticks])
     @play_frame()
   }
 }
