@@ -19,7 +19,7 @@ pub view Darkroom() {
         <canvas
           id="print"
           role="img"
-          aria-label="A long exposure of the climb: {game.ascent.climb.summary()}"
+          aria-label="A long exposure of the climb: {game.ascent.summary()}"
           on.mount={await show_print(element)}
         ></canvas>
       </Zoomable>
@@ -32,7 +32,12 @@ pub view Darkroom() {
           <SealList/>
         }
         :storm(_) => {
-          <h1>{@course.heading()}</h1>
+          ending = if game.ascent.climb.is_lost() {
+            "The jar ran dry in"
+          } else {
+            "You have climbed"
+          }
+          <h1><small>{ending}</small> " {@course.heading()}"</h1>
           <Tally/>
         }
       }
@@ -43,9 +48,17 @@ pub view Darkroom() {
             "Next tower"
           </button>
         }
+        if @course is :storm(_) {
+          <button class="primary" autofocus on.click={game.start_over()}>"Same storm"</button>
+          <button on.click={game.start_random_storm()}>"Random storm"</button>
+        }
         <button on.click={@has_save_failed = not await save_print()}>"Save picture"</button>
-        <button on.click={game.start_over()}>"Climb again"</button>
-        <button autofocus={@next is none} on.click={game.show_title()}>"Choose a tower"</button>
+        if @course is :tower(_) {
+          <button on.click={game.start_over()}>"Climb again"</button>
+        }
+        <button autofocus={@course is :tower(_) and @next is none} on.click={game.show_title()}>
+          "Choose a tower"
+        </button>
       </div>
       if @has_save_failed {
         <p role="alert">"This browser couldn't make a file of the picture."</p>

@@ -2,7 +2,7 @@ import test_tabs { BrowserTab, TestColor, becomes_true, css, wait }
 import ./playing { are_zoom_buttons_clear, follow_route, hold, start, tally }
 import ./rules/floor { stack }
 import ./rules/levels { Level }
-import ./watching { brightness }
+import ./watching { brightness, watch_storm }
 
 with test_tabs
 
@@ -218,4 +218,83 @@ test "neither picture is left for the browser to shrink, on any screen or at any
       expect are_zoom_buttons_clear(tab)
     }
   }
+}
+
+// The width and height of the picture's file, whose name is given.
+fn saved_size(tab: BrowserTab, name: Str) -> (F64, F64) {
+  tab.click("Save picture")
+  while tab.downloads().is_empty() { wait(10ms) }
+  file = tab.downloads()[0]
+  expect file.name == name
+  (F64(file.body.be32(16) else 0), F64(file.body.be32(20) else 0))
+}
+
+// The color at a place in a storm's print, which has `count` panels that are `tall`.
+fn storm_printed_at(tab: BrowserTab, count: F64, tall: F64, x: F64, height: F64) -> TestColor {
+  panel = ((height + 160.0) / tall).floor()
+  scale = tab.bounding_box(css("#print")).width / (92.0 + 740.0 * count)
+  down = 56.0 + tall * (panel + 1.0) - (height + 160.0)
+  tab.color_at(css("#print"), (416.0 + 740.0 * panel + x) * scale, down * scale)
+}
+
+test "a lost storm's photograph has just the floor that was entered, with the failed tries" {
+  set_time_limit(5m)
+  var watch = watch_storm(7)
+  tab = copy watch.tab
+  watch.look_away()
+  watch.blow_until(:right, 1950)
+  tab.resize(1280, 800)
+  wait(250ms)
+  expect tab.texts(css("h1")) == ["The jar ran dry in Storm 7"]
+  expect tally(tab)[..2] == ["30 kV", "0 of 15"] and tally(tab)[3] == "5"
+  expect tab.name_of(css("#print")).contains("0 of 15 floors, 30 kV")
+  expect saved_size(tab, "climbing-spark-storm-7.png") == (832.0, 112.0 + 930.0 + 102.0)
+
+  // Only the failed tries got this high, and the wires stop at the first floor's gap.
+  expect storm_printed_at(tab, 1.0, 930.0, 130.0, 300.0).b > 20
+  expect storm_printed_at(tab, 1.0, 930.0, -130.0, 300.0) == unexposed
+  trunk = watch.spark().tower.left.trunk
+  expect storm_printed_at(tab, 1.0, 930.0, trunk.at(580.0).x, 580.0).r > 80
+  expect storm_printed_at(tab, 1.0, 930.0, trunk.at(700.0).x, 700.0) == unexposed
+  for (width, height) in [(390, 800), (844, 390)] {
+    tab.resize(width, height)
+    expect are_zoom_buttons_clear(tab)
+  }
+
+  tab.press_in("Same storm", "enter")
+  expect tab.texts(css("h1, .jar strong")) == ["Storm 7", "30 s"]
+}
+
+test "a storm is won on a phone, with its jar and floors in sight, and all 15 floors are printed" {
+  set_time_limit(20m)
+  var watch = watch_storm(20270108)
+  tab = copy watch.tab
+  for floor in 0..=15 {
+    watch.look_away()
+    watch.fly_until(now => now.floors_passed() == floor)
+    seconds = (watch.twin.climb.jar else panic("there's no jar")).ceil_div(60)
+    for (width, height) in [(390, 800), (844, 390)] {
+      watch.resize(width, height)
+      expect tab.texts(css(".jar strong, #floors")) == ["{seconds} s", "{floor} of 15"]
+      expect [0, 12, 24, 36, 48].all(i => watch.is_in_view(watch.spark().points()[i]))
+    }
+  }
+
+  expect becomes_true(5s, () => tab.is_visible("Save picture"))
+  expect tab.texts(css("h1")) == ["You have climbed Storm 20270108"]
+  expect tally(tab)[..2] == ["{watch.twin.climb.charge} kV", "15 of 15"] and tally(tab)[3] == "0"
+  for (width, height) in [(390, 800), (844, 390), (1280, 800)] {
+    tab.resize(width, height)
+    expect are_zoom_buttons_clear(tab)
+  }
+
+  wait(250ms)
+  tall = ((watch.spark().tower.top() + 290.0) / 5.0).ceil()
+  for top in watch.twin.floor_tops {
+    expect brightness(storm_printed_at(tab, 5.0, tall, 0.0, top - 30.0)) > 100
+  }
+
+  expect saved_size(tab, "climbing-spark-storm-20270108.png") == (3792.0, 112.0 + tall + 207.0)
+  tab.click("Random storm")
+  expect tab.is_visible("0 of 15") and tab.address() != "/?storm=20270108"
 }

@@ -2,7 +2,8 @@
 // read from the bottom left to the top right.
 import browser
 import ../rules/ascent { Ascent }
-import ../rules/tower { half_width }
+import ../rules/floor { stack }
+import ../rules/tower { Tower, half_width }
 import ../rules/vector { Vector }
 import ./camera { Camera }
 import ./fixtures { draw_baffle, draw_fan, draw_firefly }
@@ -15,18 +16,26 @@ import ./wires { draw_gaps, draw_wires }
 const panel_width = 2.0 * half_width
 const margin = 56.0
 const gutter = 20.0
-const caption_height = 90.0
 
 // The room above the top gap, for the globes.
 pub const headroom = 130.0
 
 pub fn draw_print(canvas: HTMLCanvasElement, ascent: Ascent) {
-  whole_height = ascent.climb.spark.tower.top() + headroom - ground
+  // It shows just the floors that a foot entered, though a lost storm's arc may loop above them.
+  tower = stack(ascent.course.floors()[..ascent.floors_entered()]).spark.tower
+  loops_top = if ascent.climb.is_lost() { ascent.exposure.highest_point() + 20.0 } else { 0.0 }
+  whole_height = max(tower.top() + headroom, loops_top) - ground
 
-  // This is the fewest panels that make the print wider than it's tall.
-  count = (whole_height / panel_width).sqrt().ceil()
+  // This is the fewest panels that make the print wider than it's tall, but one floor isn't cut up.
+  count = if ascent.floors_entered() == 1 {
+    1.0
+  } else {
+    (whole_height / panel_width).sqrt().ceil()
+  }
+
   panel_height = (whole_height / count).ceil()
   width = 2.0 * margin + count * (panel_width + gutter) - gutter
+  caption_height = if ascent.course is :storm(_) { 3.0 * storm_letter_size(width) } else { 90.0 }
   height = 2.0 * margin + panel_height + caption_height
   canvas.width = width
   canvas.height = height
@@ -46,6 +55,7 @@ pub fn draw_print(canvas: HTMLCanvasElement, ascent: Ascent) {
       pen,
       Camera { width, height, focus: ground + F64(panel) * panel_height, anchor, scale: 1.0 },
       ascent,
+      tower,
     )
     pen.restore()
   }
@@ -53,18 +63,17 @@ pub fn draw_print(canvas: HTMLCanvasElement, ascent: Ascent) {
   draw_caption(pen, width, height - margin, ascent)
 }
 
-fn draw_panel(pen: Pen, camera: Camera, ascent: Ascent) {
-  spark = ascent.climb.spark
+fn draw_panel(pen: Pen, camera: Camera, ascent: Ascent, tower: Tower) {
   camera.aim(pen)
   pen.global_alpha = 0.6
   draw_coil(pen, 0.0)
-  draw_globes(pen, spark.tower.top())
-  draw_gaps(pen, camera, spark)
-  draw_wires(pen, camera, spark.tower)
-  for fan in spark.tower.fans { draw_fan(pen, fan, 0) }
-  for baffle in spark.tower.baffles { draw_baffle(pen, baffle) }
+  draw_globes(pen, ascent.climb.spark.tower.top())
+  draw_gaps(pen, camera, tower, ascent.climb.spark.highest)
+  draw_wires(pen, camera, tower)
+  for fan in tower.fans { draw_fan(pen, fan, 0) }
+  for baffle in tower.baffles { draw_baffle(pen, baffle) }
   for firefly in ascent.climb.fireflies {
-    if not firefly.is_caught() { draw_firefly(pen, firefly, 0, 0) }
+    if firefly.home.y < tower.top() and not firefly.is_caught() { draw_firefly(pen, firefly, 0, 0) }
   }
 
   pen.global_alpha = 1
@@ -72,15 +81,23 @@ fn draw_panel(pen: Pen, camera: Camera, ascent: Ascent) {
   draw_exposure(pen, camera, ascent.exposure)
 }
 
+// A storm's print can be one panel wide or five, so its letters grow with it.
+fn storm_letter_size(width: F64) -> F64 { max(34.0, width / 55.0).round() }
+
 fn draw_caption(pen: Pen, width: F64, baseline: F64, ascent: Ascent) {
   pen.fill_style = "#3a2f2a"
-  pen.font = "italic 46px Georgia, serif"
-  name = match ascent.course {
-    :tower(level) => "plate {level.numeral}. {level.title}"
-    :storm(number) => "storm {number}"
+  match ascent.course {
+    :tower(level) => {
+      pen.font = "italic 46px Georgia, serif"
+      pen.fill_text("The Climbing Spark, plate {level.numeral}. {level.title}", margin, baseline)
+      pen.text_align = :right
+      pen.fill_text(ascent.summary(), width - margin, baseline)
+    }
+    :storm(number) => {
+      (size, room) = (storm_letter_size(width), width - 2.0 * margin)
+      pen.font = "italic {size}px Georgia, serif"
+      pen.fill_text("The Climbing Spark, storm {number}", margin, baseline - 1.4 * size, room)
+      pen.fill_text(ascent.summary(), margin, baseline, room)
+    }
   }
-
-  pen.fill_text("The Climbing Spark, {name}", margin, baseline)
-  pen.text_align = :right
-  pen.fill_text(ascent.climb.summary(), width - margin, baseline)
 }

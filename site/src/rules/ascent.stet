@@ -53,6 +53,8 @@ pub type Ascent {
   pub readonly flashes: List<Flash> = [],
   // The latest one, for as long as a flash lasts.
   pub readonly splash: Splash? = none,
+  // The greatest height that either foot has reached, in any try.
+  highest_foot: F64 = 0.0,
   // Unlike the climb's own count of ticks, this runs on after its end.
   pub readonly clock: Int = 0,
   // The height that the camera is looking at.
@@ -76,6 +78,16 @@ pub fn Ascent.new(course: Course) -> Ascent {
 }
 
 pub fn Ascent.floors_passed(self) -> Int { @floor_tops.count(top => top <= @climb.spark.highest) }
+
+// The first floor is entered at once, and each of the others when a foot goes above its gap.
+pub fn Ascent.floors_entered(self) -> Int {
+  min(1 + @floor_tops.count(top => top < @highest_foot), @floor_tops.size)
+}
+
+pub fn Ascent.summary(self) -> Text {
+  if @course is :tower(_) { return @climb.summary() }
+  "{@floors_passed()} of {@floor_tops.size} floors, {@climb.summary()}"
+}
 
 pub fn Ascent.tick(edit self, blowing: Side?) -> List<Event> {
   // A panic or an endless loop here would freeze the game, and would satisfy every other claim.
@@ -111,6 +123,8 @@ pub fn Ascent.tick(edit self, blowing: Side?) -> List<Event> {
   jar_before = copy @climb.jar
   events = @climb.tick(blowing)
   if splash_between(jar_before, @climb) is some(splash) { @splash = splash }
+  @highest_foot =
+    max(@highest_foot, max(@climb.spark.arc.left.height, @climb.spark.arc.right.height))
   @exposure.record(@climb, events)
   for event in events { @flashes.push(Flash(event, @flashes)) }
   events

@@ -60,3 +60,32 @@ test "scores stay apart, however close together in place and time their catches 
     expect are_scores_apart(flashes)
   }
 }
+
+fn lose(course: Course, blowing: fn(Int) -> Side?) -> Ascent {
+  var ascent = Ascent(course)
+  while not ascent.is_over() { _ = ascent.tick(blowing(ascent.clock)) }
+  expect ascent.climb.is_lost()
+  ascent
+}
+
+test "in any storm, holding one key loses on the first floor, and the picture has all five snaps" {
+  number = each(1, 7, 20270108, 99999999)
+  (side, ticks, charge) = each((Side.right, 1848, 30), (Side.left, 1566, 0))
+  ascent = lose(:storm(number), _ => side)
+  expect (ascent.climb.ticks, ascent.climb.charge, ascent.climb.snaps) == (ticks, charge, 5)
+  expect (ascent.floors_passed(), ascent.floors_entered()) == (0, 1)
+  expect (ascent.exposure.traces + ascent.exposure.ghosts).count(trace => trace.cause == :snap) == 5
+}
+
+test "the first foot over a gap enters the next floor, and the second passes the last one" {
+  var ascent = Ascent(:storm(1)), ticks_astride = 0
+  while ascent.floors_passed() == 0 {
+    _ = ascent.tick(if ascent.clock > 400 { Side.right } else { none })
+    feet = [ascent.climb.spark.arc.left.height, ascent.climb.spark.arc.right.height]
+    expect ascent.floors_entered() == (if feet.any(foot => foot > 640.0) { 2 } else { 1 })
+    expect ascent.floors_passed() == (if feet.all(foot => foot >= 640.0) { 1 } else { 0 })
+    if ascent.floors_entered() == 2 and ascent.floors_passed() == 0 { ticks_astride += 1 }
+  }
+
+  expect ticks_astride > 0
+}

@@ -76,4 +76,14 @@ fn thinned(ghosts: [Trace]) -> List<Trace> {
   others[..min(others.size, most_ghosts - snaps.size)] + snaps
 }
 
+// The height of the topmost light in the picture.
+pub fn Exposure.highest_point(self) -> F64 {
+  var highest = 0.0
+  for trace in @traces + @ghosts {
+    for point in trace.points { highest = max(highest, point.y) }
+  }
+
+  highest
+}
+
 pub fn Trace.height(self) -> F64 { min(@points[0].y, @points[@points.size - 1].y) }
