@@ -28,6 +28,8 @@ ul { display: grid; gap: 0.35rem; margin: 0; padding: 0 }
 li { display: flex; align-items: center; gap: 0.6rem; margin: 0 }
 .missed { color: #8d86a3; text-decoration: line-through }
 
+.verdict.new { font-size: 1.2rem; color: #ffe49a }
+
 .keeping { font-size: 0.875rem; color: var(--faded) }
 
 .choices { display: grid; gap: 0.5rem }

@@ -5,6 +5,7 @@ import ./draw/print { draw_print }
 import ./draw/scaling { draw_scaled, rows_needed }
 import ./game
 import ./hud { Tally }
+import ./notebook
 import ./rules/honors { Seal, earned_by }
 import ./seals { SealMark }
 
@@ -31,7 +32,7 @@ pub view Darkroom() {
           <Tally/>
           <SealList/>
         }
-        :storm(_) => {
+        :storm(number) => {
           ending = if game.ascent.climb.is_lost() {
             "The jar ran dry in"
           } else {
@@ -39,6 +40,11 @@ pub view Darkroom() {
           }
           <h1><small>{ending}</small> " {@course.heading()}"</h1>
           <Tally/>
+          if notebook.is_new_best {
+            <p class="verdict new">"A new best!"</p>
+          } else if notebook.storms.best_for(number) is some(best) {
+            <p class="verdict">"Not a new best. Yours is {best.words()}."</p>
+          }
         }
       }
       <p class="keeping">"The picture is kept only if you save it."</p>

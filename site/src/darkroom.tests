@@ -282,6 +282,7 @@ test "a storm is won on a phone, with its jar and floors in sight, and all 15 fl
 
   expect becomes_true(5s, () => tab.is_visible("Save picture"))
   expect tab.texts(css("h1")) == ["You have climbed Storm 20270108"]
+    and tab.is_visible("A new best!")
   expect tally(tab)[..2] == ["{watch.twin.climb.charge} kV", "15 of 15"] and tally(tab)[3] == "0"
   for (width, height) in [(390, 800), (844, 390), (1280, 800)] {
     tab.resize(width, height)

@@ -83,6 +83,6 @@ fn play() {
   events = @ascent.tick(controls.blowing)
   for event in events { sound.announce(event) }
   if @ascent.climb.is_lost() { sound.hush() } else { sound.hum(@ascent.climb.spark) }
-  if events.has(:finished) { notebook.note(@ascent) }
+  if events.has(:finished) or events.has(:guttered) { notebook.note(@ascent) }
   if @ascent.is_over() { enter(:finished) }
 }

@@ -1,9 +1,10 @@
-// The player's best for each tower, which the browser keeps.
+// The player's best for each tower and each storm, which the browser keeps.
 import json { Json }
 import storage
 import ./rules/ascent { Ascent }
 import ./rules/honors { Honors, earned_by }
 import ./rules/levels { Level }
+import ./rules/storm_log { StormLog }
 
 data Notebook { best: Map<Text, Honors> = Map() }
 Notebook is Json
@@ -29,4 +30,17 @@ live saved = storage.slot("climbing-spark", Notebook {})
 
 pub fn best(level: Level) -> Honors { @saved.value.best_for(level) }
 
-pub fn note(ascent: Ascent) { @saved.change(it => it.add(ascent)) }
+// Storms have a slot of their own, so a tab that still has the game from before them can't drop
+// them.
+live saved_storms = storage.slot("climbing-spark-storms", StormLog())
+pub live storms = @saved_storms.value
+
+// Whether the storm that ended last in this tab was a new best.
+pub var is_new_best = false
+
+pub fn note(ascent: Ascent) {
+  match ascent.course {
+    :tower(_) => @saved.change(it => it.add(ascent))
+    :storm(_) => @is_new_best = @saved_storms.change(it => it.add(ascent))
+  }
+}

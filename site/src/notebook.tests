@@ -1,5 +1,6 @@
-import test_tabs { BrowserTab, becomes_true, css }
-import ./playing { follow_route, open_game, tally }
+import test_tabs { BrowserTab, becomes_true, css, wait }
+import ./playing { follow_route, open_game, start_storm, tally }
+import ./watching { watch_storm }
 
 with test_tabs
 
@@ -44,4 +45,71 @@ test "a damaged notebook is treated as empty" {
   tab.store(:local, "climbing-spark", `{"best":7`)
   tab.reload()
   expect tab.count(css(".seal")) == 15 and tab.count(css(".earned")) == 0
+}
+
+fn latest_storms(tab: BrowserTab) -> List<Text> { tab.texts(css(".latest")) }
+
+// Loses the storm that has just begun, on its first floor. Blowing right earns 30 kV on the way.
+fn lose_storm(tab: BrowserTab, key: Str) -> List<Text> {
+  tab.resize(160, 100)
+  tab.key_down(key)
+  expect becomes_true(1m, () => tab.is_visible("Save picture"))
+  tab.key_up(key)
+  tab.resize(640, 385)
+  tab.texts(css(".verdict"))
+}
+
+test "a storm's end says whether it's a new best, which the title lists beside the old seals" {
+  set_time_limit(10m)
+  tab = open_game()
+  towers = `{"best":{"cellar":{"charge":90,"seals":["summit"]}}}`
+  tab.store(:local, "climbing-spark", towers)
+  tab.type("Storm number", "7")
+  tab.click("Start storm")
+  expect lose_storm(tab, "left") == ["A new best!"]
+  tab.click("Same storm")
+  expect lose_storm(tab, "left") == ["Not a new best. Yours is 0 floors, 0 kV."]
+  tab.reload()
+  expect latest_storms(tab) == ["Storm 7 0 floors, 0 kV"]
+  tab.click(css(".latest"))
+  expect lose_storm(tab, "right") == ["A new best!"]
+  tab.reload()
+  expect latest_storms(tab) == ["Storm 7 0 floors, 30 kV"]
+  expect tab.stored(:local, "climbing-spark") == towers and seal_counts(tab) == [1, 0, 0, 0, 0]
+}
+
+// Storm 7's best is 5 floors and 150 kV, and five other storms have ended since.
+fn crowded_log() -> Text {
+  others = [11, 12, 13, 14, 15].map(number => "[{number}," + `{"floors":1,"charge":10}]`)
+  `{"best":[[7,{"floors":5,"charge":150}],` + others.join(",") + `],"latest":[15,14,13,12,11]}`
+}
+
+test "a best that has left the list still stands, beside what another tab has saved meanwhile" {
+  set_time_limit(10m)
+  tab = start_storm(7)
+  tab.store(:local, "climbing-spark-storms", crowded_log(), is_heard: false)
+  expect lose_storm(tab, "left") == ["Not a new best. Yours is 5 floors, 150 kV."]
+  tab.reload()
+  expect latest_storms(tab)
+    == ["Storm 7 5 floors, 150 kV"]
+      + [15, 14, 13, 12].map(number => "Storm {number} 1 floor, 10 kV")
+  tab.click(css(".latest", text: "Storm 13 1 floor, 10 kV"))
+  expect tab.texts(css("h1")) == ["Storm 13"]
+}
+
+test "a climb that would be a new best counts for nothing if it's started over or left" {
+  set_time_limit(10m)
+  var watch = watch_storm(7)
+  tab = copy watch.tab
+  tab.store(:local, "climbing-spark-storms", crowded_log())
+  watch.look_away()
+  watch.fly_until(now => now.floors_passed() == 6)
+  expect tab.texts(css("#floors")) == ["6 of 15"]
+  tab.press("r")
+  wait(1s)
+  tab.resize(640, 385)
+  tab.click("Pause")
+  tab.click("Choose a tower")
+  expect tab.stored(:local, "climbing-spark-storms") == crowded_log()
+  expect latest_storms(tab).size == 5 and latest_storms(tab)[0].starts_with("Storm 15")
 }

@@ -2,6 +2,7 @@
 import browser
 import locale
 import ./game
+import ./notebook
 import ./rules/storm { last_storm, read_storm_number }
 
 pub view StormPicker() {
@@ -41,7 +42,22 @@ pub view StormPicker() {
         "A storm's number is a whole number from 1 to {last_storm}."
       </p>
     }
+    <LatestStorms/>
   </section>
+}
+
+view LatestStorms() {
+  live listed = notebook.storms.listed()
+
+  if not @listed.is_empty() {
+    <nav aria-label="Latest storms">
+      for i, (number, best) in @listed key i {
+        <button class="plain latest" on.click={game.start(:storm(number))}>
+          <strong>"Storm {number}"</strong> " " <small>{best.words()}</small>
+        </button>
+      }
+    </nav>
+  }
 }
 
 fn from_address() -> Text {

@@ -46,10 +46,16 @@ nav { display: grid; gap: 0.5rem }
 
 .seals { display: flex; gap: 0.25rem }
 
+/* This leaves room for the storms. */
+@media (max-height: 55rem), (orientation: portrait) {
+  .title { gap: 1rem }
+  nav { gap: 0.35rem }
+  .tower { padding-block: 0.35rem }
+}
+
 @media (orientation: portrait) {
   .title {
     grid-template-rows: 1fr;
-    gap: 1rem;
     width: 100%;
     padding: 1.25rem;
     background: linear-gradient(#07060ff2 12rem, transparent 15rem calc(100% - 30rem), #07060f calc(100% - 27rem));
@@ -57,6 +63,4 @@ nav { display: grid; gap: 0.5rem }
 
   h1 { font-size: 2.5rem }
   p { margin-top: 0.5rem; font-size: 1rem }
-  nav { gap: 0.35rem }
-  .tower { padding-block: 0.35rem }
 }
