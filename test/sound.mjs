@@ -1,46 +1,6 @@
 #!/usr/bin/env node
 // Stet's page tests can't hear. This opens the built site in Chromium, with sound/listen.js added to
 // it, and reports what that heard.
-import { spawn } from "node:child_process"
-import { once } from "node:events"
-import { existsSync, mkdtempSync, readFileSync, rmSync } from "node:fs"
-import { createServer } from "node:http"
-import { tmpdir } from "node:os"
-import { join } from "node:path"
+import { runInChromium } from "./chromium/run.mjs"
 
-const { SITE, CHROME, CHROME_PATH, STET_NO_BROWSER_SANDBOX } = process.env
-let failures = ["the page never reported"]
-
-const server = createServer((request, reply) => {
-  if (request.url.startsWith("/report?")) {
-    failures = JSON.parse(decodeURIComponent(request.url.split("?")[1]))
-    reply.end()
-    chromium.kill()
-  } else if (request.url === "/") {
-    const page = readFileSync(join(SITE, "index.html"), "utf8")
-    reply.setHeader("content-type", "text/html")
-    reply.end(page.replace("<title>", `<script src="/listen.js"></script><title>`))
-  } else {
-    const file = request.url === "/listen.js" ? "test/sound/listen.js" : join(SITE, request.url)
-    if (!existsSync(file)) return reply.writeHead(404).end()
-    reply.setHeader("content-type", "text/javascript").end(readFileSync(file))
-  }
-}).listen(0, "127.0.0.1")
-await once(server, "listening")
-
-const profile = mkdtempSync(join(tmpdir(), "spark-"))
-const chromium = spawn(CHROME || CHROME_PATH || "chromium", [
-  ...(STET_NO_BROWSER_SANDBOX === "1" ? ["--no-sandbox"] : []),
-  "--headless", "--disable-gpu", "--disable-background-networking",
-  "--window-size=500,300", `--user-data-dir=${profile}`,
-  `http://127.0.0.1:${server.address().port}/`,
-], { stdio: ["ignore", "ignore", "pipe"], timeout: 300_000 })
-
-// Its helpers share this pipe, so "close" waits until they've all stopped writing to the profile.
-chromium.stderr.resume()
-chromium.on("close", () => {
-  server.close()
-  rmSync(profile, { recursive: true, force: true })
-  for (const failure of failures) console.error(failure)
-  process.exit(failures.length === 0 ? 0 : 1)
-})
+await runInChromium("test/sound/listen.js")
