@@ -52,7 +52,7 @@ strong { align-self: start; font-size: 1.7em; font-weight: 400; font-variant-num
 .low .level { background: #ff6a5e }
 .low .glass { padding-top: 0.2em; animation: throb 0.5s infinite alternate }
 
-@keyframes throb { to { box-shadow: 0 0 1em 0.2em #ff4a3d } }
+@keyframes throb { to { transform: scale(1.12) } }
 
 @media (prefers-reduced-motion: reduce) {
   .low .glass { animation: none }
