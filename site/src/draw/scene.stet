@@ -22,7 +22,7 @@ pub fn draw_scene(pen: Pen, camera: Camera, ascent: Ascent, is_calm: Bool) {
   pen.reset()
   camera.aim(pen)
   draw_setting(pen, camera, climb, scenery_tick)
-  draw_gaps(pen, camera, spark.tower, spark.highest)
+  draw_gaps(pen, camera, ascent.floor_tops, spark.highest)
   draw_wires(pen, camera, spark.tower)
   draw_fork_arrows(pen, spark)
   draw_fixtures(pen, camera, climb, scenery_tick)
@@ -70,7 +70,10 @@ fn draw_fixtures(pen: Pen, camera: Camera, climb: Climb, scenery_tick: Int) {
     if camera.sees(fan.height, margin: 130.0) { draw_fan(pen, fan, scenery_tick) }
   }
 
-  for baffle in climb.spark.tower.baffles { draw_baffle(pen, baffle) }
+  for baffle in climb.spark.tower.baffles {
+    if camera.sees(baffle.from.y) or camera.sees(baffle.to.y) { draw_baffle(pen, baffle) }
+  }
+
   for firefly in climb.fireflies {
     if camera.sees(firefly.home.y) and not firefly.is_caught() {
       draw_firefly(pen, firefly, climb.ticks, scenery_tick)

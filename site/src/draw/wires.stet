@@ -35,8 +35,8 @@ fn draw_wire(pen: Pen, camera: Camera, wire: Wire, side: Side, width: F64) {
 }
 
 // Each narrow gap is held by a pair of insulators, whose lamps light once it has been passed.
-pub fn draw_gaps(pen: Pen, camera: Camera, tower: Tower, highest: F64) {
-  for gap in tower.gaps().filter(height => camera.sees(height)) {
+pub fn draw_gaps(pen: Pen, camera: Camera, floor_tops: [F64], highest: F64) {
+  for gap in ([0.0] + floor_tops).filter(height => camera.sees(height)) {
     for side in Side.all { draw_insulator(pen, gap, side, gap <= highest) }
   }
 }
