@@ -69,7 +69,8 @@ pub type Ascent {
     @climb.spark.tower.is_highest_gap_passed(@focus, @climb.spark.highest)
   }
 
-pub fn Ascent.new(course: Course) -> Ascent {
+// This and `tick` can reach no clock, dice or window, so the same blowing gives the same climb.
+pub fn Ascent.new(course: Course) -> Ascent uses nothing {
   claim result.course == course
   claim if course is :storm(_) { result.climb.jar == 1800 }
 
@@ -89,7 +90,7 @@ pub fn Ascent.summary(self) -> Text {
   "{@floors_passed()} of {@floor_tops.size} floors, {@climb.summary()}"
 }
 
-pub fn Ascent.tick(edit self, blowing: Side?) -> List<Event> {
+pub fn Ascent.tick(edit self, blowing: Side?) -> List<Event> uses nothing {
   // A panic or an endless loop here would freeze the game, and would satisfy every other claim.
   claim never panics except [count_overflowed]
   claim terminates
@@ -97,6 +98,11 @@ pub fn Ascent.tick(edit self, blowing: Side?) -> List<Event> {
   // The arc lives just one tick for each of the game's.
   claim Spark.tick.calls.size == if old @climb.has_ended() { 0 } else { 1 }
   claim @course == old @course
+
+  // Only a firefly fills the jar that the player sees.
+  claim if (old @climb.jar) is some(had) and @climb.jar is some(has) and has > had {
+    @climb.caught_count() > old @climb.caught_count()
+  }
 
   // Nothing else moves or replaces it, so its rules hold for the arc that the player sees.
   spec before = old @climb.spark

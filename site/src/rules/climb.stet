@@ -71,11 +71,7 @@ pub fn Climb.is_finished(self) -> Bool {
   @spark.arc.height() >= @spark.tower.top() and @spark.is_lit()
 }
 
-pub fn Climb.is_lost(self) -> Bool {
-  claim result == (@jar == 0 and not @is_finished())
-
-  @jar == 0 and not @is_finished()
-}
+pub fn Climb.is_lost(self) -> Bool { @jar == 0 and not @is_finished() }
 
 pub fn Climb.has_ended(self) -> Bool { @is_finished() or @is_lost() }
 
@@ -104,7 +100,11 @@ pub fn Climb.tick(edit self, blowing: Side?) -> List<Event> {
   claim @charge == old @charge + catches.sum(worth)
 
   claim @keeps_chain(old self, catches)
-  claim if old @has_ended() { identical(self, old self) } else { @ticks == old @ticks + 1 }
+  claim if old @is_finished() or old @jar == 0 {
+    identical(self, old self)
+  } else {
+    @ticks == old @ticks + 1
+  }
 
   // Every snap is counted and announced, and the top is announced just as it's reached.
   claim @snaps
@@ -112,14 +112,17 @@ pub fn Climb.tick(edit self, blowing: Side?) -> List<Event> {
   claim result.count(event => event is :snapped(_)) == @snaps - old @snaps
   claim result.any(event => event is :finished) == (@is_finished() and not old @is_finished())
 
-  // The jar changes only by the rules in README.md, and its loss is announced just as it happens.
+  // The jar changes only by the rules in README.md.
   claim (@jar is none) == (old @jar is none)
   claim if (old @jar) is some(before) and not old @has_ended() {
     @jar is some(after)
       and after == jar_after(before, @spark.is_lit(), @charge - old @charge, @snaps > old @snaps)
   }
 
-  claim result.any(event => event is :guttered) == (@is_lost() and not old @is_lost())
+  // A storm is lost exactly when its jar empties short of the top.
+  claim result.any(event => event is :guttered)
+    == (old @jar != 0 and @jar == 0 and not @is_finished())
+  claim @is_lost() == (old @is_lost() or result.any(event => event is :guttered))
 
   // Only a firefly fills the jar, and neither a snap nor the dark can lose a storm.
   claim if (old @jar) is some(before) and @jar is some(after) and after > before {

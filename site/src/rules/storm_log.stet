@@ -35,9 +35,20 @@ pub fn StormLog.add(edit self, ascent: Ascent) -> Bool {
     not result and identical(self, old self)
   }
 
-  claim if result {
-    ascent.course is :storm(number)
-      and @best_for(number) == Score { floors: ascent.floors_passed(), charge: ascent.climb.charge }
+  spec score = Score { floors: ascent.floors_passed(), charge: ascent.climb.charge }
+  claim if ascent.course is :storm(number) and ascent.climb.has_ended() {
+    @follows(old self, number, score, result)
+  }
+
+  // No storm's best is ever lost or given fewer floors, and only the storm that ended can change.
+  claim every other: StormNumber {
+    if (old @best_for(other)) is some(had) {
+      @best_for(other) is some(has) and has.floors >= had.floors
+    }
+  }
+
+  claim every other: StormNumber {
+    if ascent.course != :storm(other) { @best_for(other) == old @best_for(other) }
   }
 
   :storm(number) = ascent.course else return false
@@ -45,26 +56,28 @@ pub fn StormLog.add(edit self, ascent: Ascent) -> Bool {
   @add_score(number, Score { floors: ascent.floors_passed(), charge: ascent.climb.charge })
 }
 
-fn StormLog.add_score(edit self, number: StormNumber, score: Score) -> Bool {
-  // The most floors win, and then the most charge. A tie isn't a new best.
-  spec before = old @best_for(number)
-  claim result
-    == (if before is some(best) {
-      (score.floors, score.charge) > (best.floors, best.charge)
-    } else {
-      true
-    })
-
-  claim @best_for(number) == (if result { some(score) } else { before })
-
-  // No other storm's best changes, even as it leaves the list.
-  claim every other: StormNumber {
-    if other != number { @best_for(other) == old @best_for(other) }
+// What README.md says of the log, once a storm has ended with `score`.
+spec fn StormLog.follows(
+  self,
+  before: StormLog,
+  number: StormNumber,
+  score: Score,
+  is_new: Bool,
+) -> Bool {
+  had = before.best.get(number)
+  is_better = if had is some(best) {
+    (score.floors, score.charge) > (best.floors, best.charge)
+  } else {
+    true
   }
 
-  spec order = [number] + (old @latest).filter(other => other != number)
-  claim @latest == order[..min(order.size, 5)]
+  order = [number] + before.latest.filter(other => other != number)
+  is_new == is_better
+    and @best.get(number) == (if is_better { some(score) } else { had })
+    and @latest == order[..min(order.size, 5)]
+}
 
+fn StormLog.add_score(edit self, number: StormNumber, score: Score) -> Bool {
   @latest.retain(other => other != number)
   @latest.insert(0, number)
   @latest.truncate(most_listed)
