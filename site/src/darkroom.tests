@@ -291,7 +291,7 @@ test "a storm is won on a phone, with its jar and floors in sight, and all 15 fl
 
   wait(250ms)
   tall = ((watch.spark().tower.top() + 290.0) / 5.0).ceil()
-  for top in watch.twin.floor_tops {
+  for top in watch.twin.climb.floor_tops {
     expect brightness(storm_printed_at(tab, 5.0, tall, 0.0, top - 30.0)) > 100
   }
 

@@ -52,7 +52,7 @@ pub view Tally() {
     if @course is :storm(_) {
       <div>
         <dt>"Floors"</dt>
-        <dd id="floors">"{game.ascent.floors_passed()} of {game.ascent.floor_tops.size}"</dd>
+        <dd id="floors">"{game.ascent.floors_passed()} of {game.ascent.climb.floor_tops.size}"</dd>
       </div>
     }
     <div class="minor">

@@ -73,7 +73,7 @@ fn scale() -> F64 {
 
 // The arc never goes back below this. For less motion, the plate follows it, a floor at a time.
 fn floor_base() -> F64 {
-  game.ascent.floor_tops[..game.ascent.floors_passed()].last() else 0.0
+  game.ascent.climb.floor_tops[..game.ascent.floors_passed()].last() else 0.0
 }
 
 // The top row of the part of the film that has `height` in its middle, or as near as its ends

@@ -22,7 +22,7 @@ pub fn draw_scene(pen: Pen, camera: Camera, ascent: Ascent, is_calm: Bool) {
   pen.reset()
   camera.aim(pen)
   draw_setting(pen, camera, climb, scenery_tick)
-  draw_gaps(pen, camera, ascent.floor_tops, spark.highest)
+  draw_gaps(pen, camera, ascent.climb.floor_tops, spark.highest)
   draw_wires(pen, camera, spark.tower)
   draw_fork_arrows(pen, spark)
   draw_fixtures(pen, camera, climb, scenery_tick)

@@ -3,7 +3,7 @@ import ./climb { Climb, Event }
 import ./counting { count_overflowed, raise }
 import ./course { Course }
 import ./exposure { Exposure }
-import ./floor { stack, tops_of }
+import ./floor { stack }
 import ./jar { Jar, drained }
 import ./spark { Spark, relight_ticks }
 import ./vector { Side, Vector }
@@ -48,7 +48,6 @@ pub data Splash { ticks: Int, age: Int = 0 }
 pub type Ascent {
   pub readonly course: Course,
   pub readonly climb: Climb,
-  pub readonly floor_tops: List<F64>,
   pub readonly exposure: Exposure = Exposure(),
   pub readonly flashes: List<Flash> = [],
   // The latest one, for as long as a flash lasts.
@@ -74,20 +73,21 @@ pub fn Ascent.new(course: Course) -> Ascent uses nothing {
   claim result.course == course
   claim if course is :storm(_) { result.climb.jar == 1800 }
 
-  floors = course.floors()
-  Ascent { course, climb: stack(floors, jar: course.starting_jar()), floor_tops: tops_of(floors) }
+  Ascent { course, climb: stack(course.floors(), jar: course.starting_jar()) }
 }
 
-pub fn Ascent.floors_passed(self) -> Int { @floor_tops.count(top => top <= @climb.spark.highest) }
+pub fn Ascent.floors_passed(self) -> Int {
+  @climb.floor_tops.count(top => top <= @climb.spark.highest)
+}
 
 // The first floor is entered at once, and each of the others when a foot goes above its gap.
 pub fn Ascent.floors_entered(self) -> Int {
-  min(1 + @floor_tops.count(top => top < @highest_foot), @floor_tops.size)
+  min(1 + @climb.floor_tops.count(top => top < @highest_foot), @climb.floor_tops.size)
 }
 
 pub fn Ascent.summary(self) -> Text {
   if @course is :tower(_) { return @climb.summary() }
-  "{@floors_passed()} of {@floor_tops.size} floors, {@climb.summary()}"
+  "{@floors_passed()} of {@climb.floor_tops.size} floors, {@climb.summary()}"
 }
 
 pub fn Ascent.tick(edit self, blowing: Side?) -> List<Event> uses nothing {

@@ -44,6 +44,8 @@ spec fn catches_in(events: [Event]) -> [Catch] {
 pub type Climb {
   pub readonly spark: Spark,
   pub readonly fireflies: List<Firefly>,
+  // The height of the gap at the top of each floor.
+  pub readonly floor_tops: List<F64>,
   pub readonly breath: F64 = 0.0,
   pub readonly ticks: Int = 0,
   pub readonly charge: Int = 0,
@@ -56,10 +58,10 @@ pub type Climb {
   claim 0 <= @last_catch_tick <= @ticks
   claim @charge >= 0 and @chain >= 0
 
-pub fn Climb.new(tower: Tower, fireflies: [Firefly], jar: Jar? = none) -> Climb {
+pub fn Climb.new(tower: Tower, fireflies: [Firefly], floor_tops: [F64] = [], jar: Jar? = none) -> Climb {
   claim result.charge == 0 and result.chain == 0 and result.snaps == 0
 
-  Climb { spark: Spark(tower), fireflies, jar }
+  Climb { spark: Spark(tower), fireflies, floor_tops, jar }
 }
 
 pub fn Climb.is_finished(self) -> Bool {

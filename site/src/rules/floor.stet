@@ -61,7 +61,7 @@ pub fn hint_at(floors: [Floor], height: F64) -> Text {
 }
 
 // The height of the gap at the top of each floor.
-pub fn tops_of(floors: [Floor]) -> List<F64> {
+fn tops_of(floors: [Floor]) -> List<F64> {
   var tops = List<F64>(), top = 0.0
   for floor in floors {
     top += floor.height
@@ -88,7 +88,7 @@ pub fn stack(floors: [Floor], jar: Jar? = none) -> Climb {
   }
 
   (left, right) = (electrode(floors, :left), electrode(floors, :right))
-  Climb(Tower { left, right, fans, baffles }, fireflies, jar: jar)
+  Climb(Tower { left, right, fans, baffles }, fireflies, floor_tops: tops_of(floors), jar: jar)
 }
 
 fn electrode(floors: [Floor], side: Side) -> Electrode {

@@ -8,7 +8,9 @@ const sample = Floor {
 }
 
 test "stacked floors have a narrow gap between each and the next" {
-  expect stack([sample, sample.mirrored()]).spark.tower.gaps() == [0.0, 600.0, 1200.0]
+  climb = stack([sample, sample.mirrored()])
+  expect climb.spark.tower.gaps() == [0.0, 600.0, 1200.0]
+  expect climb.floor_tops == [600.0, 1200.0]
 }
 
 test "a mirrored floor has everything on the other side, raised by the floors below" {
