@@ -25,8 +25,9 @@ test "a whole climb develops into a picture of where the arc went, which can be 
   expect tab.texts(css("h1")) == ["You have climbed The Cellar Coil"]
 
   // There are four chains of two workers at 30 each, a chain of three at 60, and a queen at 50.
-  expect tally(tab) == ["230 kV", "12 of 12", "0"]
-  expect tab.name_of(css("#print")).ends_with("230 kV, 12 of 12 fireflies, 0 snaps")
+  // The four clean floors add 80.
+  expect tally(tab) == ["310 kV", "12 of 12", "0"]
+  expect tab.name_of(css("#print")).ends_with("310 kV, 12 of 12 fireflies, 0 snaps")
 
   // Every panel is lit between the wires. The first loop went to the right, and left a gold star.
   for height in [100.0, 1500.0, 2800.0] { expect printed_at(tab, 0.0, height).b > 50 }
@@ -68,7 +69,7 @@ test "a try that snapped stays in the picture, more faintly than the one that go
   // Only the failed try's loop went out to the left, and nothing went to the right.
   expect plate_color(tab, -130.0, 360.0).b > 20 and plate_color(tab, 130.0, 360.0) == unexposed
   expect becomes_true(1m, () => tab.is_visible("Save picture"))
-  expect tally(tab) == ["0 kV", "0 of 12", "1"]
+  expect tally(tab) == ["60 kV", "0 of 12", "1"]
   expect tab.texts(css(".missed")) == ["Caught every firefly", "Never snapped"]
   expect 20 < printed_at(tab, -130.0, 360.0).b < printed_at(tab, 0.0, 1500.0).b
   expect printed_at(tab, 130.0, 340.0) == unexposed

@@ -33,10 +33,11 @@ test "a climb is saved under its own tower, beside what another tab has saved me
   follow_route(tab, :stair)
 
   // There are two chains of three workers at 60 each, a chain of two at 30, and a queen at 50.
-  expect tally(tab) == ["200 kV", "9 of 9", "0"]
+  // The four clean floors add 80.
+  expect tally(tab) == ["280 kV", "9 of 9", "0"]
   tab.reload()
   expect tab.texts(css(".tower small"))
-    == ["Best: 90 kV", "Best: 200 kV", "Fans", "Baffles", "Everything at once"]
+    == ["Best: 90 kV", "Best: 280 kV", "Fans", "Baffles", "Everything at once"]
   expect seal_counts(tab) == [1, 3, 0, 0, 0]
 }
 

@@ -85,6 +85,7 @@ pub fn announce(event: Event) {
       sweep(:triangle, pitch, pitch, 0.7)
       if prize.kind == :queen { sweep(:triangle, 1.5 * pitch, 1.5 * pitch, 1.2, delay: 0.1) }
     }
+    :passed_clean(_) => {}
     :jumped(_) => sweep(:sawtooth, 1900.0, 240.0, 0.14)
     :snapped(_) => sweep(:square, 520.0, 28.0, 0.4)
     :struck => sweep(:sawtooth, 90.0, 800.0, 0.18)

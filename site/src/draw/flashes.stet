@@ -15,6 +15,7 @@ pub fn draw_flash(pen: Pen, flash: Flash, spark: Spark, seed: Int) {
   age = F64(flash.age) / F64(flash_ticks)
   match flash.event {
     :caught(prize) => draw_burst(pen, prize.place, firefly_hue, age)
+    :passed_clean(_) => {}
     :jumped(points) => {
       smoke = crackled(points, 1, 3.0 + 30.0 * age).map(point => point + Vector(0.0, 120.0 * age))
       draw_bolt(pen, smoke, glimmer_hue, 0.6 * (1.0 - age).powi(8))

@@ -68,7 +68,12 @@ fn draw_panel(pen: Pen, camera: Camera, ascent: Ascent, tower: Tower) {
   pen.global_alpha = 0.6
   draw_coil(pen, 0.0)
   draw_globes(pen, ascent.climb.spark.tower.top())
-  draw_gaps(pen, camera, ascent.climb.floor_tops[..ascent.floors_entered()], ascent.climb.spark.highest)
+  draw_gaps(
+    pen,
+    camera,
+    ascent.climb.floor_tops[..ascent.floors_entered()],
+    ascent.climb.spark.highest,
+  )
   draw_wires(pen, camera, tower)
   for fan in tower.fans { draw_fan(pen, fan, 0) }
   for baffle in tower.baffles { draw_baffle(pen, baffle) }

@@ -129,5 +129,5 @@ test "less motion doesn't change a climb" {
   tab.set_reduced_motion(true)
   tab.resize(160, 100)
   follow_route(tab, :stair)
-  expect tally(tab) == ["200 kV", "9 of 9", "0"]
+  expect tally(tab) == ["280 kV", "9 of 9", "0"]
 }

@@ -14,6 +14,9 @@ const breath_change = 1.0 / 6.0
 // A firefly that's caught this soon after the last one adds to a chain.
 const chain_ticks = ticks_per_second
 
+// What a floor pays, in kV, if it's climbed without a snap.
+pub const clean_bonus = 20
+
 // The second firefly of a chain is worth double, the third triple, and so on.
 pub data Catch { place: Vector, kind: Kind, chain: Int }
 
@@ -31,6 +34,7 @@ spec fn worth(prize: Catch) -> Int {
 // Something for the page to show or play.
 pub type Event =
   | caught(Catch)
+  | passed_clean(gap: F64)
   | jumped(abandoned: Line)
   | snapped(Line)
   | struck
@@ -39,6 +43,10 @@ pub type Event =
 
 spec fn catches_in(events: [Event]) -> [Catch] {
   events.flat_map(event => if event is :caught(prize) { [prize] } else { [] })
+}
+
+spec fn clean_gaps_in(events: [Event]) -> [F64] {
+  events.flat_map(event => if event is :passed_clean(gap) { [gap] } else { [] })
 }
 
 pub type Climb {
@@ -54,11 +62,18 @@ pub type Climb {
   pub readonly jar: Jar? = none,
   chain: Int = 0,
   last_catch_tick: Int = 0,
+  // Whether the arc has snapped since the last floor was passed.
+  is_spoiled: Bool = false,
 }
   claim 0 <= @last_catch_tick <= @ticks
   claim @charge >= 0 and @chain >= 0
 
-pub fn Climb.new(tower: Tower, fireflies: [Firefly], floor_tops: [F64] = [], jar: Jar? = none) -> Climb {
+pub fn Climb.new(
+  tower: Tower,
+  fireflies: [Firefly],
+  floor_tops: [F64] = [],
+  jar: Jar? = none,
+) -> Climb {
   claim result.charge == 0 and result.chain == 0 and result.snaps == 0
 
   Climb { spark: Spark(tower), fireflies, floor_tops, jar }
@@ -96,10 +111,10 @@ pub fn Climb.tick(edit self, blowing: Side?) -> List<Event> {
     if before.is_caught() { @fireflies[i].is_caught() }
   }
 
-  // Each firefly that's caught is paid for once, and nothing else changes the charge.
+  // Each firefly that's caught is paid for once. Only that and a clean floor change the charge.
   spec catches = catches_in(result)
   claim catches.size == @caught_count() - old @caught_count()
-  claim @charge == old @charge + catches.sum(worth)
+  claim @charge == old @charge + catches.sum(worth) + 20 * clean_gaps_in(result).size
 
   claim @keeps_chain(old self, catches)
   claim if old @is_finished() or old @jar == 0 {
@@ -118,7 +133,7 @@ pub fn Climb.tick(edit self, blowing: Side?) -> List<Event> {
   claim (@jar is none) == (old @jar is none)
   claim if (old @jar) is some(before) and not old @has_ended() {
     @jar is some(after)
-      and after == jar_after(before, @spark.is_lit(), @charge - old @charge, @snaps > old @snaps)
+      and after == jar_after(before, @spark.is_lit(), catches.sum(worth), @snaps > old @snaps)
   }
 
   // A storm is lost exactly when its jar empties short of the top.
@@ -135,7 +150,7 @@ pub fn Climb.tick(edit self, blowing: Side?) -> List<Event> {
 
   var events = List<Event>()
   if @has_ended() { return events }
-  (charge_before, snaps_before) = (copy @charge, copy @snaps)
+  (charge_before, snaps_before, highest_before) = (copy @charge, copy @snaps, copy @spark.highest)
   raise(edit @ticks)
   @breath += ((blowing?.sign else 0.0) - @breath).clamp(-breath_change, breath_change)
   before = @spark.points()
@@ -143,6 +158,7 @@ pub fn Climb.tick(edit self, blowing: Side?) -> List<Event> {
     :jumped => events.push(:jumped(before))
     :snapped => {
       raise(edit @snaps)
+      @is_spoiled = true
       events.push(:snapped(@spark.points()))
     }
     :struck => events.push(:struck)
@@ -164,6 +180,12 @@ pub fn Climb.tick(edit self, blowing: Side?) -> List<Event> {
     if @spark.is_lit() { jar = drained(jar) }
     jar = refilled(jar, @charge - charge_before)
     if @snaps > snaps_before { jar = spilled(jar) }
+  }
+
+  // Only fireflies fill the jar, so the bonuses are paid after it has had its share.
+  for gap in @pass_floors(highest_before) {
+    raise(edit @charge, amount: clean_bonus)
+    events.push(:passed_clean(gap))
   }
 
   if @is_finished() { events.push(:finished) }
@@ -188,6 +210,20 @@ spec fn Climb.keeps_chain(self, before: Climb, catches: [Catch]) -> Bool {
   (every i, prize in catches { prize.chain == so_far + i + 1 })
     and @chain == so_far + catches.size
     and @last_catch_tick == @ticks
+}
+
+// Gives the gaps of the floors that this tick has passed clean.
+fn Climb.pass_floors(edit self, highest_before: F64) -> List<F64> {
+  var clean = List<F64>()
+  for top in @floor_tops {
+    if not (highest_before < top <= @spark.highest) { continue }
+
+    // An arc that passes a gap and is left dark has snapped in this very tick.
+    if @spark.is_lit() and not @is_spoiled { clean.push(top) }
+    @is_spoiled = false
+  }
+
+  clean
 }
 
 fn Climb.catch_fireflies(edit self) -> List<Catch> {

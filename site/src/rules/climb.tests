@@ -67,7 +67,7 @@ test "the first foot at the top waits for the other" {
 }
 
 // Slips a firefly that's all but caught into the middle of the arc's loop, and plays a tick.
-fn catch_at_once(edit climb: Climb, kind: Kind) {
+pub fn catch_at_once(edit climb: Climb, kind: Kind) {
   points = climb.spark.points()
   home = points[16].toward(points[32], 0.5)
   climb.fireflies.push(Firefly { home, kind, held_ticks: kind.ticks_to_catch - 1 })

@@ -46,7 +46,7 @@ pub fn Exposure.record(edit self, climb: Climb, events: [Event]) {
       :jumped(points) => @traces.push(Trace { points, tick, cause: :jump })
       :snapped(points) => @traces.push(Trace { points, tick, cause: :snap })
       :struck => @abandon_above(climb.spark.arc.height())
-      :finished | :guttered => {}
+      :passed_clean(_) | :finished | :guttered => {}
     }
   }
 

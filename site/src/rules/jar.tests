@@ -54,7 +54,7 @@ test "the first tower's flawless route wins with most of the jar left" {
   var climb = cellar(brim)
   jar = play_out(edit climb, tick => route_breath(:cellar, tick))
   expect (jar[285], jar[286]) == (1515, 1714)
-  expect climb.is_finished() and (climb.ticks, climb.charge, climb.jar) == (2120, 230, 1590)
+  expect climb.is_finished() and (climb.ticks, climb.charge, climb.jar) == (2120, 310, 1590)
 }
 
 test "a snap never takes the last second, and the arc is struck again even on the last tick" {
