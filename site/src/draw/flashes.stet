@@ -2,7 +2,7 @@
 // age alone, so there are no particles to keep.
 import browser
 import math { tau }
-import ../rules/ascent { Flash, flash_ticks, score_size }
+import ../rules/ascent { Flash, flash_ticks }
 import ../rules/path
 import ../rules/spark { Spark }
 import ../rules/vector { Vector }
@@ -15,6 +15,7 @@ pub fn draw_flash(pen: Pen, flash: Flash, spark: Spark, seed: Int) {
   age = F64(flash.age) / F64(flash_ticks)
   match flash.event {
     :caught(prize) => draw_burst(pen, prize.place, firefly_hue, age)
+    // A clean floor has just its score.
     :passed_clean(_) => {}
     :jumped(points) => {
       smoke = crackled(points, 1, 3.0 + 30.0 * age).map(point => point + Vector(0.0, 120.0 * age))
@@ -47,11 +48,11 @@ fn draw_burst(pen: Pen, center: Vector, hue: F64, age: F64) {
   }
 }
 
-// A catch's score has a dark rim, so that it can be read whatever is behind it.
+// A score has a dark rim, so that it can be read whatever is behind it.
 pub fn draw_score(pen: Pen, camera: Camera, flash: Flash) {
-  :caught(prize) = flash.event else return
+  words = flash.score_words() else return
   place = flash.score_place() else return
-  (words, pixel, width) = ("+{prize.charge()}", camera.pixel_of(place), score_size.x * camera.scale)
+  (pixel, width) = (camera.pixel_of(place), flash.score_width() * camera.scale)
   pen.save()
   pen.reset_transform()
   pen.font = "bold {(26.0 * camera.scale).to_fixed(0)}px Georgia, serif"

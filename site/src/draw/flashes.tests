@@ -1,4 +1,5 @@
 import test_tabs
+import ../playing { tally }
 import ../watching { Watch, brightness }
 
 with test_tabs
@@ -48,4 +49,24 @@ test "scores can be read over the arc and the glass, in the glare of a catch and
     places = watch.twin.flashes.filter_map(flash => flash.score_place())
     expect places.size == 3 and places.all(place => is_readable(watch, place))
   }
+}
+
+// "Clean +20" is wider than a catch's score, so this looks at each half of it.
+fn is_bonus_readable(watch: Watch, place: Vector) -> Bool {
+  [-28.0, 32.0].all(x => is_readable(watch, place + Vector(x, 0.0)))
+}
+
+test "a clean floor's score can be read by its gap" {
+  set_time_limit(5m)
+  (width, height) = each((1280, 800), (390, 800), (844, 390))
+  var watch = Watch(:cellar)
+  watch.look_away()
+  watch.blow_until(none, 460)
+  watch.resize(width, height)
+  watch.blow_until(none, 465)
+  expect tally(watch.tab)[0] == "0 kV" and not is_bonus_readable(watch, Vector(0.0, 654.0))
+  watch.blow_until(none, 480)
+  place = Vector(0.0, 662.4)
+  expect tally(watch.tab)[0] == "20 kV" and is_bonus_readable(watch, place)
+  expect [-60.0, 60.0].all(x => watch.is_in_view(place + Vector(x, 8.0)))
 }

@@ -50,6 +50,17 @@ test "a shortcut across a loop shows in every tick of its warning" {
   expect ticks_of_warning(edit watch) == whole_warning
 }
 
+test "a shortcut just above a gap isn't hidden by the clean floor's score" {
+  set_time_limit(5m)
+  var watch = Watch(:cellar)
+  watch.look_away()
+  watch.blow_until(none, 460)
+  watch.resize(640, 385)
+  watch.blow(:left)
+  expect ticks_of_warning(edit watch) == whole_warning
+  expect watch.twin.flashes.any(flash => flash.event is :passed_clean(_))
+}
+
 test "a shortcut that's far below the feet, at a glass post, isn't hidden by the hint" {
   set_time_limit(10m)
   (width, height) = each((640, 385), (320, 454))

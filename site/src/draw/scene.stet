@@ -1,7 +1,7 @@
 // One frame of the game, from the back to the front.
 import browser
 import ../rules/climb { Climb }
-import ../rules/ascent { Ascent }
+import ../rules/ascent { Ascent, Flash }
 import ./flashes { draw_flash, draw_score }
 import ./camera { Camera }
 import ./fixtures { draw_baffle, draw_draft, draw_fan, draw_fan_arrows, draw_firefly }
@@ -41,6 +41,10 @@ pub fn draw_scene(pen: Pen, camera: Camera, ascent: Ascent, is_calm: Bool) {
 
   // Light adds up to white, so the glimmer is painted over it, to keep it green.
   pen.global_composite_operation = :source_over
+  for flash in ascent.flashes {
+    if is_under_glimmer(flash, climb) { draw_score(pen, camera, flash) }
+  }
+
   if climb.is_burning() {
     draw_glimmer(pen, spark, seed)
     draw_spikes(pen, spark)
@@ -49,7 +53,14 @@ pub fn draw_scene(pen: Pen, camera: Camera, ascent: Ascent, is_calm: Bool) {
     pen.global_composite_operation = :source_over
   }
 
-  for flash in ascent.flashes { draw_score(pen, camera, flash) }
+  for flash in ascent.flashes {
+    if not is_under_glimmer(flash, climb) { draw_score(pen, camera, flash) }
+  }
+}
+
+// A clean floor's score rises between the feet, where it would hide a shortcut's warning.
+fn is_under_glimmer(flash: Flash, climb: Climb) -> Bool {
+  flash.event is :passed_clean(_) and climb.spark.glimmer is not none
 }
 
 fn draw_setting(pen: Pen, camera: Camera, climb: Climb, scenery_tick: Int) {

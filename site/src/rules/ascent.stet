@@ -1,5 +1,5 @@
 // A climb as the player sees it: with its picture, the camera's height and what has just happened.
-import ./climb { Climb, Event }
+import ./climb { Climb, Event, clean_bonus }
 import ./counting { count_overflowed, raise }
 import ./course { Course }
 import ./exposure { Exposure }
@@ -16,8 +16,8 @@ const snap_view_ticks = 20
 const gap_view_ticks = 15
 const glide_ticks = relight_ticks - snap_view_ticks - gap_view_ticks
 
-// The room that a catch's score needs.
-pub const score_size = Vector(80.0, 30.0)
+// The room that a score needs, from top to bottom.
+const score_height = 30.0
 
 // `lift` is how far a score has been raised, to keep it off the others.
 pub data Flash { event: Event, age: Int = 0, lift: F64 = 0.0 }
@@ -27,19 +27,41 @@ fn Flash.new(event: Event, showing: [Flash]) -> Flash {
   flash = Flash { event }
   start = flash.score_place() else return flash
   var height = start.y
-  for other in showing.filter_map(shown => shown.score_place()).sorted_by(place => place.y) {
-    if (other.x - start.x).abs() < score_size.x and (other.y - height).abs() < score_size.y {
-      height = other.y + score_size.y
-    }
+  in_line = showing.filter_map(shown => {
+    place = try shown.score_place()
+    room = (shown.score_width() + flash.score_width()) / 2.0
+    if (place.x - start.x).abs() < room { place.y } else { none }
+  })
+
+  for other in in_line.sorted() {
+    if (other - height).abs() < score_height { height = other + score_height }
   }
 
   Flash { ..flash, lift: height - start.y }
 }
 
-// Where a catch's score is printed. It floats up as it fades.
+// Where the score of a catch or a clean floor is printed. It floats up as it fades.
 pub fn Flash.score_place(self) -> Vector? {
-  :caught(prize) = @event else return none
-  prize.place + Vector(0.0, 14.0 + @lift + 0.7 * F64(@age))
+  source = match @event {
+    :caught(prize) => prize.place
+    :passed_clean(gap) => Vector(0.0, gap)
+    else => return none
+  }
+
+  source + Vector(0.0, 14.0 + @lift + 0.7 * F64(@age))
+}
+
+pub fn Flash.score_words(self) -> Text? {
+  match @event {
+    :caught(prize) => "+{prize.charge()}"
+    :passed_clean(_) => "Clean +{clean_bonus}"
+    else => none
+  }
+}
+
+// The room that a score needs, from side to side.
+pub fn Flash.score_width(self) -> F64 {
+  if @event is :passed_clean(_) { 150.0 } else { 80.0 }
 }
 
 // The ticks that a catch has put in the jar, or that a snap has spilled, which are negative.
