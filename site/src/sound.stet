@@ -85,7 +85,11 @@ pub fn announce(event: Event) {
       sweep(:triangle, pitch, pitch, 0.7)
       if prize.kind == :queen { sweep(:triangle, 1.5 * pitch, 1.5 * pitch, 1.2, delay: 0.1) }
     }
-    :passed_clean(_) => {}
+    :passed_clean(_) => {
+      // Two quick notes, purer and higher than any catch's.
+      sweep(:sine, 2093.0, 2093.0, 0.2)
+      sweep(:sine, 2637.0, 2637.0, 0.35, delay: 0.08)
+    }
     :jumped(_) => sweep(:sawtooth, 1900.0, 240.0, 0.14)
     :snapped(_) => sweep(:square, 520.0, 28.0, 0.4)
     :struck => sweep(:sawtooth, 90.0, 800.0, 0.18)

@@ -45,6 +45,21 @@ async function catchFirefly() {
   await sendKey("keyup", "ArrowRight")
 }
 
+// Starts over, and stops in the frame that passes the first floor.
+async function passCleanFloor() {
+  await press("r")
+  while (document.querySelector(".tally dd").textContent !== "20 kV") await playFrame()
+}
+
+// Starts over, snaps at tick 279, and stops just after the first floor is passed, at tick 817.
+async function passSpoiledFloor() {
+  await press("r")
+  await sendKey("keydown", "ArrowRight")
+  await play(4.7)
+  await sendKey("keyup", "ArrowRight")
+  await play(8.95)
+}
+
 // A climb is saved in the tick that it reaches the top.
 async function reachTop() {
   await press("r")
@@ -93,6 +108,12 @@ async function playCases() {
   await catchFirefly()
   await expectPaused(audible, "while a catch's note rings")
 
+  await passCleanFloor()
+  await expectPaused(audible, "while a clean floor's chime rings")
+  await expectPaused(silent, "once that short chime is over")
+  await passSpoiledFloor()
+  await expectPaused(silent, "after a spoiled floor")
+
   for (const mute of [muteHere, muteInAnotherTab]) {
     await catchFirefly()
     await mute()
@@ -103,7 +124,7 @@ async function playCases() {
   }
 
   // The fanfare's later notes haven't begun when it's muted.
-  for (const ring of [catchFirefly, reachTop]) {
+  for (const ring of [catchFirefly, passCleanFloor, reachTop]) {
     await ring()
     await press("m", "m")
     await expectPaused(silent, `after ${ring.name}, if it's muted and at once unmuted`)
