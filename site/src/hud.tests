@@ -1,5 +1,5 @@
-import test_tabs { BoundingBox, BrowserTab, css, role }
-import ./playing { start, start_storm }
+import test_tabs { BoundingBox, BrowserTab, css, role, wait }
+import ./playing { start, start_storm, tally }
 import ./rules/path { Segment }
 import ./watching { Watch }
 
@@ -70,4 +70,24 @@ test "the first tower's hints name the arc's spikes, and don't promise that a gl
   watch.play_until(spark => spark.highest > 1510.0)
   expect watch.tab.texts(role(:status))
     == ["The arc jumps if a green glimmer lasts. Letting go can put the glimmer out."]
+}
+
+test "the charge keeps a bonus through later snaps, and starting over earns it afresh" {
+  set_time_limit(5m)
+  var watch = Watch(:stair)
+  tab = copy watch.tab
+  watch.look_away()
+  watch.blow_until(none, 625)
+  expect tally(tab) == ["0 kV", "0 of 9", "0"]
+  watch.blow_until(none, 630)
+  expect tally(tab) == ["20 kV", "0 of 9", "0"]
+  watch.blow_until(none, 2000)
+  expect tally(tab) == ["20 kV", "0 of 9", "3"]
+
+  // These waits end at ticks 625 and 630.
+  tab.press("r")
+  wait(10_420ms)
+  expect tally(tab) == ["0 kV", "0 of 9", "0"]
+  wait(85ms)
+  expect tally(tab) == ["20 kV", "0 of 9", "0"]
 }

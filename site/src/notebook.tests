@@ -19,6 +19,45 @@ test "a poorer climb adds its seals to the saved ones, and the best charge stays
   expect tab.count(css(`#tower-cellar [aria-label="Never snapped: yes"]`)) == 1
 }
 
+// Climbs the first tower with no key, up to its last screen.
+fn climb_idly(tab: BrowserTab) {
+  tab.click(css("#tower-cellar"))
+  tab.resize(160, 100)
+  expect becomes_true(1m, () => tab.is_visible("Save picture"))
+  tab.resize(640, 385)
+}
+
+fn first_best(tab: BrowserTab) -> Text { tab.texts(css(".tower small"))[0] }
+
+test "clean floors count on the last screen, in the caption and in the best" {
+  set_time_limit(5m)
+  tab = open_game()
+  climb_idly(tab)
+  expect tally(tab) == ["80 kV", "0 of 12", "0"]
+  expect tab.name_of(css("#print")).ends_with(": 80 kV, 0 of 12 fireflies, 0 snaps")
+  tab.click("Choose a tower")
+  expect first_best(tab) == "Best: 80 kV"
+}
+
+test "a best from before the bonus stands until it's beaten" {
+  set_time_limit(10m)
+  tab = open_game()
+  flawless = `{"best":{"cellar":{"charge":230,"seals":["summit","swarm","unbroken"]}}}`
+  tab.store(:local, "climbing-spark", flawless)
+  tab.reload()
+  expect first_best(tab) == "Best: 230 kV"
+  climb_idly(tab)
+  tab.click("Choose a tower")
+  expect first_best(tab) == "Best: 230 kV"
+  tab.reload()
+  tab.click(css("#tower-cellar"))
+  tab.resize(160, 100)
+  follow_route(tab, :cellar)
+  tab.resize(640, 385)
+  tab.reload()
+  expect first_best(tab) == "Best: 310 kV"
+}
+
 // How many seals each tower shows on the title screen.
 fn seal_counts(tab: BrowserTab) -> List<Int> {
   Level.all.map(level => tab.count(css("#tower-{level.name} .earned")))

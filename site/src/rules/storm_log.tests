@@ -19,6 +19,13 @@ test "the most floors win, then the most charge, and a best outlasts its place i
   expect json.decode<StormLog>(json.encode(log)) == log
 }
 
+test "a storm's best includes its clean floors" {
+  var log = StormLog(), ascent = Ascent(:storm(1))
+  while not ascent.climb.has_ended() { _ = ascent.tick(none) }
+  expect ascent.climb.is_lost() and ascent.climb.caught_count() == 0 and ascent.climb.snaps == 0
+  expect log.add(ascent) and log.listed() == [(1, Score { floors: 3, charge: 60 })]
+}
+
 test "a storm that's still being climbed counts for nothing" {
   var log = StormLog(), ascent = Ascent(:storm(7))
   while ascent.floors_passed() == 0 { _ = ascent.tick(none) }
