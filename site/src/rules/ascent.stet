@@ -98,9 +98,7 @@ pub fn Ascent.new(course: Course) -> Ascent uses nothing {
   Ascent { course, climb: stack(course.floors(), jar: course.starting_jar()) }
 }
 
-pub fn Ascent.floors_passed(self) -> Int {
-  @climb.floor_tops.count(top => top <= @climb.spark.highest)
-}
+pub fn Ascent.floors_passed(self) -> Int { @climb.floors_passed() }
 
 // The first floor is entered at once, and each of the others when a foot goes above its gap.
 pub fn Ascent.floors_entered(self) -> Int {
@@ -125,6 +123,9 @@ pub fn Ascent.tick(edit self, blowing: Side?) -> List<Event> uses nothing {
   claim if (old @climb.jar) is some(had) and @climb.jar is some(has) and has > had {
     @climb.caught_count() > old @climb.caught_count()
   }
+
+  // Not even a snap takes back any of the charge that the player sees.
+  claim @climb.charge >= old @climb.charge
 
   // Nothing else moves or replaces it, so its rules hold for the arc that the player sees.
   spec before = old @climb.spark

@@ -67,6 +67,9 @@ pub type Climb {
 }
   claim 0 <= @last_catch_tick <= @ticks
   claim @charge >= 0 and @chain >= 0
+  // Nothing but a snap can spoil a floor.
+  claim if @is_spoiled { @snaps > 0 }
+  claim @snaps >= 0
 
 pub fn Climb.new(
   tower: Tower,
@@ -95,6 +98,8 @@ pub fn Climb.has_ended(self) -> Bool { @is_finished() or @is_lost() }
 // Whether there's an arc to see and hear.
 pub fn Climb.is_burning(self) -> Bool { @spark.is_lit() and not @is_lost() }
 
+pub fn Climb.floors_passed(self) -> Int { @floor_tops.count(top => top <= @spark.highest) }
+
 pub fn Climb.caught_count(self) -> Int { @fireflies.count(firefly => firefly.is_caught()) }
 
 pub fn Climb.summary(self) -> Text {
@@ -113,8 +118,19 @@ pub fn Climb.tick(edit self, blowing: Side?) -> List<Event> {
 
   // Each firefly that's caught is paid for once. Only that and a clean floor change the charge.
   spec catches = catches_in(result)
+  spec paid = clean_gaps_in(result)
   claim catches.size == @caught_count() - old @caught_count()
-  claim @charge == old @charge + catches.sum(worth) + 20 * clean_gaps_in(result).size
+  claim @charge == old @charge + catches.sum(worth) + 20 * paid.size
+
+  // A floor pays exactly when it's passed clean.
+  claim @keeps_floors(old self, paid)
+
+  // A floor pays only as the arc first gets to its gap. No progress is ever lost, so it can't pay
+  // twice, and no charge is, so a snap can't take its bonus back.
+  claim every gap in paid { old @spark.highest < gap <= @spark.highest }
+  claim paid.size <= @floors_passed() - old @floors_passed()
+  claim identical(@floor_tops, old @floor_tops) and @spark.highest >= old @spark.highest
+  claim @charge >= old @charge
 
   claim @keeps_chain(old self, catches)
   claim if old @is_finished() or old @jar == 0 {
@@ -165,12 +181,14 @@ pub fn Climb.tick(edit self, blowing: Side?) -> List<Event> {
     :climbed | :waited => {}
   }
 
+  prove if @spark.highest > highest_before { @spark.is_lit() == (@snaps == snaps_before) }
   prizes = @catch_fireflies()
   for i, prize in prizes {
     invariant identical(catches_in(events), prizes[..i])
     invariant @charge == old @charge + prizes[..i].sum(worth)
     invariant events.count(event => event is :snapped(_)) == @snaps - old @snaps
     invariant not events.any(event => event is :finished | :guttered)
+    invariant clean_gaps_in(events).is_empty()
 
     raise(edit @charge, amount: prize.charge())
     events.push(:caught(prize))
@@ -183,13 +201,22 @@ pub fn Climb.tick(edit self, blowing: Side?) -> List<Event> {
   }
 
   // Only fireflies fill the jar, so the bonuses are paid after it has had its share.
-  for gap in @pass_floors(highest_before) {
+  gaps = @pass_floors(highest_before)
+  prove @keeps_floors(old self, gaps)
+  for i, gap in gaps {
+    invariant identical(catches_in(events), prizes) and identical(clean_gaps_in(events), gaps[..i])
+    invariant @charge == old @charge + prizes.sum(worth) + 20 * i
+    invariant events.count(event => event is :snapped(_)) == @snaps - old @snaps
+    invariant not events.any(event => event is :finished | :guttered)
+
     raise(edit @charge, amount: clean_bonus)
     events.push(:passed_clean(gap))
   }
 
   if @is_finished() { events.push(:finished) }
   if @is_lost() { events.push(:guttered) }
+  prove identical(catches_in(events), prizes)
+  prove identical(clean_gaps_in(events), gaps)
   events
 }
 
@@ -212,10 +239,37 @@ spec fn Climb.keeps_chain(self, before: Climb, catches: [Catch]) -> Bool {
     and @last_catch_tick == @ticks
 }
 
+// What README.md says of the floors that a tick passes. A snap in that tick spoils them all, and an
+// earlier one spoils just the first. The floor above them starts clean.
+spec fn Climb.keeps_floors(self, before: Climb, paid: [F64]) -> Bool {
+  passed = before.floor_tops.filter(top => before.spark.highest < top <= @spark.highest)
+  has_snapped = @snaps > before.snaps
+  if passed.is_empty() {
+    return paid.is_empty() and @is_spoiled == (before.is_spoiled or has_snapped)
+  }
+
+  spoiled = if has_snapped { passed.size } else if before.is_spoiled { 1 } else { 0 }
+  identical(paid, passed[spoiled..]) and not @is_spoiled
+}
+
 // Gives the gaps of the floors that this tick has passed clean.
 fn Climb.pass_floors(edit self, highest_before: F64) -> List<F64> {
+  spec passed = (old @floor_tops).filter(top => highest_before < top <= old @spark.highest)
+  spec spoiled = if not old @spark.is_lit() { passed.size } else if old @is_spoiled { 1 } else { 0 }
+  claim identical(result, passed[min(spoiled, passed.size)..])
+  claim @is_spoiled == (old @is_spoiled and passed.is_empty())
+  claim every gap in result { highest_before < gap <= @spark.highest }
+  claim if highest_before <= @spark.highest {
+    result.size <= @floors_passed() - @floor_tops.count(top => top <= highest_before)
+  }
+
   var clean = List<F64>()
-  for top in @floor_tops {
+  for i, top in @floor_tops {
+    spec seen = @floor_tops[..i].filter(other => highest_before < other <= @spark.highest)
+
+    invariant identical(clean, seen[min(spoiled, seen.size)..])
+    invariant @is_spoiled == (old @is_spoiled and seen.is_empty())
+
     if not (highest_before < top <= @spark.highest) { continue }
 
     // An arc that passes a gap and is left dark has snapped in this very tick.
