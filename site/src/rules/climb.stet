@@ -267,6 +267,7 @@ fn Climb.pass_floors(edit self, highest_before: F64) -> List<F64> {
   for i, top in @floor_tops {
     spec seen = @floor_tops[..i].filter(other => highest_before < other <= @spark.highest)
 
+    // The clean floors are those passed so far, less any spoiled ones at their start.
     invariant identical(clean, seen[min(spoiled, seen.size)..])
     invariant @is_spoiled == (old @is_spoiled and seen.is_empty())
 
