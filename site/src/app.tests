@@ -1,5 +1,5 @@
-import test_tabs { BrowserTab, css, open_blank_tab, role, wait }
-import ./playing { hold, length_percent, open_game, start, tally }
+import test_tabs { BrowserTab, css, role, wait }
+import ./playing { hold, length_percent, open_game, start, start_on_phone, switches, tally }
 
 with test_tabs
 
@@ -107,11 +107,6 @@ test "the climb stays paused while Escape is held down" {
   expect tab.is_visible("Resume")
 }
 
-// Whether the game is paused, and whether it's muted.
-fn switches(tab: BrowserTab) -> (Bool, Bool) {
-  (tab.is_visible("Resume"), tab.count(css("[aria-pressed=true]")) == 1)
-}
-
 test "a key that switches something does so once for each press, however long it's held" {
   set_time_limit(2m)
   key = each("p", "m", "escape")
@@ -126,16 +121,6 @@ test "a key that switches something does so once for each press, however long it
 
     tab.key_up(key)
   }
-}
-
-fn start_on_phone() -> BrowserTab {
-  tab = open_blank_tab()
-  tab.add_touch_screen()
-  tab.resize(390, 800)
-  tab.set_frame_rate(12)
-  tab.visit("/")
-  tab.tap(css("#tower-cellar"))
-  tab
 }
 
 test "a second finger mutes and pauses while the first is blowing" {

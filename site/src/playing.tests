@@ -25,6 +25,26 @@ pub fn start_storm(number: Int) -> BrowserTab {
   tab
 }
 
+pub fn open_phone(address: Str = "/") -> BrowserTab {
+  tab = open_blank_tab()
+  tab.add_touch_screen()
+  tab.resize(390, 800)
+  tab.set_frame_rate(12)
+  tab.visit(address)
+  tab
+}
+
+pub fn start_on_phone() -> BrowserTab {
+  tab = open_phone()
+  tab.tap(css("#tower-cellar"))
+  tab
+}
+
+// Whether the game is paused, and whether it's muted.
+pub fn switches(tab: BrowserTab) -> (Bool, Bool) {
+  (tab.is_visible("Resume"), tab.count(css("[aria-pressed=true]")) == 1)
+}
+
 pub fn hold(tab: BrowserTab, key: Str, time: Duration) {
   tab.key_down(key)
   wait(time)
