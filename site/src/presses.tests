@@ -1,5 +1,5 @@
 import test_tabs { BoundingBox, BrowserTab, css, wait }
-import ./playing { open_phone, tally }
+import ./playing { open_phone, start_on_phone, tally }
 import ./rules/vector { Vector }
 
 with test_tabs
@@ -10,11 +10,20 @@ fn middle_of(box: BoundingBox) -> Vector {
 
 fn right_arrow(tab: BrowserTab) -> Vector { middle_of(tab.bounding_boxes(css(".bellows"))[1]) }
 
+fn top_layer(tab: BrowserTab) -> Text {
+  css(if tab.is_visible("Resume") { "dialog" } else { "main" })
+}
+
 // Puts a finger on whatever is at a place in the window.
 fn touch(tab: BrowserTab, place: Vector, finger: Int = 1) {
-  layer = css(if tab.is_visible("Resume") { "dialog" } else { "main" })
-  box = tab.bounding_box(layer)
-  tab.finger_down(layer, place.x - box.x, place.y - box.y, finger: finger)
+  box = tab.bounding_box(top_layer(tab))
+  tab.finger_down(top_layer(tab), place.x - box.x, place.y - box.y, finger: finger)
+}
+
+fn press_mouse(tab: BrowserTab, place: Vector) {
+  box = tab.bounding_box(top_layer(tab))
+  tab.point_at(top_layer(tab), place.x - box.x, place.y - box.y)
+  tab.pointer_down()
 }
 
 // Drawing is most of a test's time, so the window is tiny until these ticks have passed.
@@ -41,4 +50,94 @@ test "a finger that's on the arrow as a storm's last screen comes doesn't lose t
   while tab.downloads().is_empty() { wait(10ms) }
   wait(1s)
   expect tab.downloads().size == 1
+}
+
+// The middle of each control that can be seen.
+fn controls_shown(tab: BrowserTab) -> List<Vector> {
+  tab.bounding_boxes(css("button, input")).map(middle_of)
+}
+
+// All that a press could change: what shows, where the focus is, and how far a photograph is
+// zoomed.
+fn state_of(tab: BrowserTab) -> (Text, List<Text>, List<BoundingBox>) {
+  (tab.screen(), tab.texts(css("button:focus, input:focus")), tab.bounding_boxes(css("canvas")))
+}
+
+type Screen = title | climb | menu
+
+// This uses only keys, which leave a finger or the mouse as it is.
+fn go_to(tab: BrowserTab, screen: Screen) {
+  if tab.count(css(".title")) == 1 {
+    if screen == :title { return }
+    tab.press_in(css("#tower-cellar"), "enter")
+  }
+
+  if tab.is_visible("Resume") == (screen == :climb) { tab.press("p") }
+  if screen == :title { tab.press_in("Choose a tower", "enter") }
+}
+
+test "a finger or a mouse that's held from one screen to another does nothing when it's let go" {
+  set_time_limit(5m)
+  from = each(Screen.title, Screen.climb, Screen.menu)
+  tab = open_phone()
+  for to in Screen.all {
+    go_to(tab, to)
+    for place in controls_shown(tab) + [Vector(350.0, 760.0)] {
+      for is_finger in [true, false] {
+        // The mouse has to be let go where it can't click a button that's on both screens.
+        if not is_finger and from == to { continue }
+        go_to(tab, from)
+        if is_finger { touch(tab, place) } else { press_mouse(tab, place) }
+        if from == to {
+          go_to(tab, if from == :menu { :climb } else { :menu })
+        }
+
+        go_to(tab, to)
+        before = state_of(tab)
+        if is_finger { tab.finger_up() } else { tab.pointer_up() }
+        expect (to, place, is_finger, state_of(tab)) == (to, place, is_finger, before)
+      }
+    }
+  }
+}
+
+test "so does a finger that's held into the last screen, on an arrow or under any of its buttons" {
+  set_time_limit(10m)
+  (width, height) = each((390, 800), (844, 390))
+  tab = start_on_phone()
+  tab.resize(width, height)
+  arrows = tab.bounding_boxes(css(".bellows")).map(middle_of)
+  skip_ticks(tab, 2210)
+  for i, place in arrows + controls_shown(tab) {
+    tab.press_in("Climb again", "enter")
+
+    // The last screen comes at tick 2201.
+    skip_ticks(tab, 2160)
+    touch(tab, place)
+    wait(if i % 2 == 0 { 900ms } else { 3700ms })
+    before = state_of(tab)
+    tab.finger_up()
+    wait(500ms)
+    expect (place, state_of(tab)) == (place, before) and tab.downloads().is_empty()
+    expect tab.is_visible("Save picture") and tally(tab)[0] == "80 kV"
+  }
+}
+
+test "so does a key that's held into the menu or the last screen, though a new press works" {
+  set_time_limit(5m)
+  key = each("enter", "space")
+  tab = start_on_phone()
+  for is_menu in [true, false] {
+    tab.key_down(key)
+    if is_menu { tab.press("p") } else { skip_ticks(tab, 2210) }
+    before = state_of(tab)
+    for _ in 0..3 { tab.key_repeat(key) }
+    tab.key_up(key)
+    expect state_of(tab) == before
+
+    tab.key_down(key)
+    for _ in 0..3 { tab.key_repeat(key) }
+    tab.key_up(key)
+    expect tab.count(css(".hud")) == 1 and not tab.is_visible("Resume")
+  }
 }
