@@ -1,4 +1,5 @@
 // The Climbing Spark: lean an electric arc as it rises between two wandering wires.
+import browser
 import icons { Icon }
 import widgets/dialog
 import widgets/shortcuts
@@ -7,6 +8,7 @@ import ./darkroom { Darkroom }
 import ./game
 import ./hud { Hud }
 import ./plate { Plate }
+import ./presses
 import ./rules/spark { Spark }
 import ./sound
 import ./stage { Stage }
@@ -28,7 +30,12 @@ const commands: List<shortcuts.Command<Command>> = [
 ]
 
 view Page() {
-  <main class="dark" on.keydown={press_key(event)} on.keyup={controls.release(:key(event.code))}>
+  <main
+    class="dark"
+    on.mount={await presses.watch_fingers(element)}
+    on.keydown={press_key(event)}
+    on.keyup={controls.release(:key(event.code))}
+  >
     if game.phase != :finished { <Stage/> }
     match game.phase {
       :title => <Title/>
@@ -63,6 +70,7 @@ view PauseMenu() {
 }
 
 fn press_key(event: KeyEvent) {
+  presses.ignore_held_space(event)
   run_shortcut(event)
   if game.phase != :climbing or event.ctrl or event.alt or event.meta { return }
   if controls.side_of_key(event.code) is some(side) {
@@ -76,6 +84,7 @@ fn press_key(event: KeyEvent) {
 }
 
 fn press_menu_key(event: KeyEvent) {
+  presses.ignore_held_space(event)
   run_shortcut(event)
 
   // The Escape that opened the menu may still be down, and its repeats would close it.

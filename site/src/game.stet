@@ -2,6 +2,7 @@
 import router
 import ./controls
 import ./notebook
+import ./presses
 import ./rules/ascent { Ascent }
 import ./rules/course { Course }
 import ./rules/levels { Level }
@@ -55,6 +56,7 @@ fn enter(next: Phase) {
 
   // A key that's let go in a dialog or in another window is never reported, so none stays held.
   controls.release_all()
+  presses.forget_all()
   sound.hush()
   @phase = next
 }

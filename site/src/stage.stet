@@ -19,8 +19,8 @@ pub view Stage() {
     on.pointermove={controls.slide(:pointer(event.id), side_of(event))}
     on.pointerup={controls.release(:pointer(event.id))}
     on.pointercancel={controls.release(:pointer(event.id))}
-    // Otherwise a finger that lifts after a pause would click whatever the menu has put under it.
-    on.touchend={event.prevent_default()}
+    // Otherwise a finger that's held into the last screen would select the words under it.
+    on.touchstart={event.prevent_default()}
     on.contextmenu={event.prevent_default()}
   ></canvas>
 }
