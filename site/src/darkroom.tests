@@ -2,7 +2,8 @@ import test_tabs { BrowserTab, TestColor, becomes_true, css, wait }
 import ./playing { are_zoom_buttons_clear, follow_route, hold, start, tally }
 import ./rules/floor { stack }
 import ./rules/levels { Level }
-import ./watching { brightness, watch_storm }
+import ./rules/vector { Vector }
+import ./watching { Watch, brightness, watch_storm }
 
 with test_tabs
 
@@ -299,4 +300,63 @@ test "a storm is won on a phone, with its jar and floors in sight, and all 15 fl
   expect saved_size(tab, "climbing-spark-storm-20270108.png") == (3792.0, 112.0 + tall + 207.0)
   tab.click("Random storm")
   expect tab.is_visible("0 of 15") and tab.address() != "/?storm=20270108"
+}
+
+// The topmost point that the twin has recorded, in any try.
+fn peak_of(watch: Watch) -> Vector {
+  (watch.twin.exposure.traces + watch.twin.exposure.ghosts)
+      .flat_map(trace => trace.points)
+      .max_by(point => point.y)
+    else panic("nothing has been recorded")
+}
+
+fn is_lit(color: TestColor) -> Bool { brightness(color) > brightness(unexposed) + 15 }
+
+// Each step is narrower than a trace, and they go far enough to cross a loop that's cut off.
+const steps_across = List.filled_by(25, i => 10.0 * F64(i - 12))
+
+// A climb has just ended. Its peak has to show with dark above it on the plate, on the last screen
+// and in the file, whose caption is `caption` tall.
+fn expect_whole_picture(edit watch: Watch, caption: F64) {
+  (tab, peak) = (copy watch.tab, peak_of(watch))
+  expect peak.y > watch.spark().tower.top() + 130.0
+  watch.blow(none)
+  watch.resize(1280, 800)
+  for _ in 0..2 { watch.play_frame() }
+
+  // The plate is 720 wide, and its border is a pixel.
+  scale = (tab.bounding_box(css("#plate")).width - 2.0) / 720.0
+  across = 1.0 + (360.0 + peak.x) * scale
+  expect steps_across.all(x => tab.color_at(css("#plate"), across + x * scale, 2.5) == unexposed)
+  expect List
+    .filled_by(20, i => 4.5 + 2.0 * F64(i))
+    .any(down => is_lit(tab.color_at(css("#plate"), across, down)))
+
+  watch.look_away()
+  expect becomes_true(5s, () => tab.is_visible("Save picture"))
+  watch.resize(1280, 800)
+  wait(250ms)
+  (width, height) = saved_size(tab, "climbing-spark-{watch.twin.course.name()}.png")
+  (count, tall) = ((width - 92.0) / 740.0, height - 112.0 - caption)
+  expect peak.y + 20.0 <= count * tall - 160.0 < peak.y + 20.0 + count
+  expect is_lit(storm_printed_at(tab, count, tall, peak.x, peak.y))
+  expect steps_across.all(
+    x => storm_printed_at(tab, count, tall, peak.x + x, peak.y + 14.0) == unexposed
+  )
+}
+
+test "a tower's high last loop shows whole" {
+  set_time_limit(5m)
+  var watch = Watch(:cellar)
+  watch.look_away()
+  watch.blow_until(none, 1900)
+  watch.blow_until(:right, 2010)
+
+  // The plate is in sight as the loop rises.
+  watch.resize(640, 385)
+  watch.blow_until(:left, 2130)
+  expect watch.twin.climb.is_finished() and watch.twin.climb.ticks == 2127
+  expect peak_of(watch).y.is_near(2860.0 + 189.0, 1.0)
+  expect_whole_picture(edit watch, 90.0)
+  expect tally(watch.tab) == ["80 kV", "0 of 12", "0"]
 }
