@@ -360,3 +360,29 @@ test "a tower's high last loop shows whole" {
   expect_whole_picture(edit watch, 90.0)
   expect tally(watch.tab) == ["80 kV", "0 of 12", "0"]
 }
+
+test "so does a high loop that snapped, though the next try finished low" {
+  set_time_limit(5m)
+  var watch = Watch(:cellar)
+  watch.look_away()
+  watch.blow_until(none, 1940)
+  watch.blow_until(:right, 2000)
+  watch.blow(:left)
+  watch.play_until(spark => not spark.is_lit())
+  watch.blow_until(none, 2640)
+  expect watch.twin.climb.is_finished() and watch.twin.climb.snaps == 1
+  expect watch.twin.exposure.traces.all(trace => trace.points.all(point => point.y < 2880.0))
+  expect_whole_picture(edit watch, 90.0)
+}
+
+test "so does a won storm's" {
+  set_time_limit(20m)
+  var watch = watch_storm(4)
+  watch.look_away()
+  watch.fly_until(now => now.clock >= 9045)
+  watch.blow_until(:left, 9105)
+  watch.resize(640, 385)
+  watch.blow_until(:right, 9180)
+  expect watch.twin.climb.is_finished()
+  expect_whole_picture(edit watch, 207.0)
+}

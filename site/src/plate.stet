@@ -8,6 +8,7 @@ import ./draw/scaling { draw_scaled, rows_needed }
 import ./draw/traces { draw_exposure, draw_star, draw_trace }
 import ./draw/wires { draw_wires }
 import ./game
+import ./rules/ascent { Ascent }
 import ./rules/tower { half_width }
 import ./rules/vector { Vector }
 import ./stage { wants_calm }
@@ -65,7 +66,13 @@ fn expose(canvas: HTMLCanvasElement) {
   }
 }
 
-fn film_top() -> F64 { game.ascent.climb.spark.tower.top() + headroom }
+fn film_top() -> F64 { film_top_for(game.ascent) }
+
+fn film_top_for(ascent: Ascent) -> F64 {
+  claim ascent.exposure.fits_under(result)
+
+  ascent.climb.spark.tower.top() + headroom
+}
 
 fn scale() -> F64 {
   plate_height / (if game.ascent.course is :storm(_) { storm_view } else { film_top() - ground })

@@ -20,11 +20,18 @@ const gutter = 20.0
 // The room above the top gap, for the globes.
 pub const headroom = 130.0
 
+// The height at which the last panel stops, if its wires end at `wires_top`.
+fn print_top(ascent: Ascent, wires_top: F64) -> F64 {
+  claim ascent.exposure.fits_under(result)
+
+  loops_top = if ascent.climb.is_lost() { ascent.exposure.highest_point() + 20.0 } else { 0.0 }
+  max(wires_top + headroom, loops_top)
+}
+
 pub fn draw_print(canvas: HTMLCanvasElement, ascent: Ascent) {
   // It shows just the floors that a foot entered, though a lost storm's arc may loop above them.
   tower = stack(ascent.course.floors()[..ascent.floors_entered()]).spark.tower
-  loops_top = if ascent.climb.is_lost() { ascent.exposure.highest_point() + 20.0 } else { 0.0 }
-  whole_height = max(tower.top() + headroom, loops_top) - ground
+  whole_height = print_top(ascent, tower.top()) - ground
 
   // This is the fewest panels that make the print wider than it's tall, but one floor isn't cut up.
   count = if ascent.floors_entered() == 1 {

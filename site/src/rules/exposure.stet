@@ -31,6 +31,18 @@ pub spec fn Exposure.snaps_shown(self) -> Int { snaps_in(@traces) + snaps_in(@gh
 
 spec fn snaps_in(traces: [Trace]) -> Int { traces.count(trace => trace.cause == :snap) }
 
+// Whether a picture that stops at `top` shows all of the light, with a little dark above it. A
+// trace's ink spreads less than 10 from its line, and a queen's star glows for 84.
+pub spec fn Exposure.fits_under(self, top: F64) -> Bool {
+  (every trace in @traces { trace.fits_under(top) })
+    and (every trace in @ghosts { trace.fits_under(top) })
+    and (every prize in @catches { not (prize.place.y + 95.0 > top) })
+}
+
+spec fn Trace.fits_under(self, top: F64) -> Bool {
+  every point in @points { not (point.y + 20.0 > top) }
+}
+
 // Adds the tick that has just been played.
 pub fn Exposure.record(edit self, climb: Climb, events: [Event]) {
   claim min(@snaps_shown(), 900)
