@@ -18,6 +18,9 @@ const plate_height = 1000.0
 // The plate shows the whole of a tower, but only this much of a storm, which is about five floors.
 const storm_view = 4200.0
 
+// What the film gains when a loop outgrows it. It's then drawn afresh, so this is enough for once.
+const loop_room = 200.0
+
 // The plate only adds what's new. So it's replaced whenever some of the picture is taken away.
 pub view Plate() {
   live attempt = "{game.climbs_started} {game.ascent.exposure.restarts}"
@@ -37,9 +40,8 @@ fn expose(canvas: HTMLCanvasElement) {
   (film, gate) = (document.create_element("canvas"), document.create_element("canvas"))
   pen = film.get_context("2d") else return
   gate_pen = gate.get_context("2d") else return
-  gate.width = (2.0 * half_width * scale()).round()
   gate.height = plate_height
-  var rows_shown = 0, row_shown = 0.0, has_grown = false
+  var rows_shown = 0, row_shown = 0.0, top_shown = 0.0, has_grown = false
   loop {
     // A narrow window hides the plate.
     while canvas.client_height == 0 {
@@ -48,15 +50,21 @@ fn expose(canvas: HTMLCanvasElement) {
     }
 
     rows = rows_needed(gate, F64(canvas.client_height))
-    if rows != rows_shown { begin(film, pen, F64(gate.width), rows) }
+    is_outdated = rows != rows_shown or film_top() != top_shown
+    if is_outdated {
+      gate.width = (2.0 * half_width * scale()).round()
+      begin(film, pen, F64(gate.width), rows)
+    }
+
     row = first_row(if wants_calm() { floor_base() } else { game.ascent.focus })
-    if rows != rows_shown or row != row_shown or has_grown {
+    if is_outdated or row != row_shown or has_grown {
       gate_pen.draw_image(film, 0, -row)
       draw_scaled(canvas, gate, rows)
     }
 
     rows_shown = rows
     row_shown = row
+    top_shown = film_top()
     (traces, catches) = (game.ascent.exposure.traces.size, game.ascent.exposure.catches.size)
     _ = await Window.next_frame()
     exposure = game.ascent.exposure
@@ -71,7 +79,8 @@ fn film_top() -> F64 { film_top_for(game.ascent) }
 fn film_top_for(ascent: Ascent) -> F64 {
   claim ascent.exposure.fits_under(result)
 
-  ascent.climb.spark.tower.top() + headroom
+  (usual, needed) = (ascent.climb.spark.tower.top() + headroom, ascent.exposure.top)
+  if needed <= usual { usual } else { max(usual + loop_room, needed) }
 }
 
 fn scale() -> F64 {

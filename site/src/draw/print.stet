@@ -24,12 +24,11 @@ pub const headroom = 130.0
 fn print_top(ascent: Ascent, wires_top: F64) -> F64 {
   claim ascent.exposure.fits_under(result)
 
-  loops_top = if ascent.climb.is_lost() { ascent.exposure.highest_point() + 20.0 } else { 0.0 }
-  max(wires_top + headroom, loops_top)
+  max(wires_top + headroom, ascent.exposure.top)
 }
 
 pub fn draw_print(canvas: HTMLCanvasElement, ascent: Ascent) {
-  // It shows just the floors that a foot entered, though a lost storm's arc may loop above them.
+  // It shows just the floors that a foot entered, though the arc may loop above them.
   tower = stack(ascent.course.floors()[..ascent.floors_entered()]).spark.tower
   whole_height = print_top(ascent, tower.top()) - ground
 

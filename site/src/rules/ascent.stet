@@ -151,6 +151,10 @@ pub fn Ascent.tick(edit self, blowing: Side?) -> List<Event> uses nothing {
 
   jar_before = copy @climb.jar
   events = @climb.tick(blowing)
+  prove if not before.is_lit() and @climb.spark.is_lit() {
+    @focus == @climb.spark.arc.left.height and @focus == @climb.spark.arc.right.height
+  }
+
   if splash_between(jar_before, @climb) is some(splash) { @splash = splash }
   @highest_foot =
     max(@highest_foot, max(@climb.spark.arc.left.height, @climb.spark.arc.right.height))

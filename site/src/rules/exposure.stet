@@ -9,6 +9,10 @@ pub const trace_ticks = 3
 // A climb can snap any number of times, so only this many traces of failed tries are kept.
 const most_ghosts = 900
 
+// The room that a picture leaves above a trace, and above the middle of a star.
+const trace_room = 20.0
+const star_room = 95.0
+
 // Most traces are of the arc burning, and the others are of its last moment on a path.
 pub type Cause = burn | jump | snap
 
@@ -21,8 +25,11 @@ pub type Exposure {
   pub readonly ghosts: List<Trace> = [],
   pub readonly catches: List<Catch> = [],
   pub readonly restarts: Int = 0,
+  // How high a picture has to go, to show all of that.
+  pub readonly top: F64 = 0.0,
 }
   claim @ghosts.size <= most_ghosts
+  claim @fits_under(@top)
 
 pub fn Exposure.new() -> Exposure { Exposure {} }
 
@@ -54,17 +61,27 @@ pub fn Exposure.record(edit self, climb: Climb, events: [Event]) {
       == min(old @snaps_shown() + events[..i].count(done => done is :snapped(_)), 900)
 
     match event {
-      :caught(prize) => @catches.push(prize)
-      :jumped(points) => @traces.push(Trace { points, tick, cause: :jump })
-      :snapped(points) => @traces.push(Trace { points, tick, cause: :snap })
+      :caught(prize) => {
+        @top = max(@top, prize.place.y + star_room)
+        @catches.push(prize)
+      }
+      :jumped(points) => @add(Trace { points, tick, cause: :jump })
+      :snapped(points) => @add(Trace { points, tick, cause: :snap })
       :struck => @abandon_above(climb.spark.arc.height())
       :passed_clean(_) | :finished | :guttered => {}
     }
   }
 
   if climb.spark.is_lit() and tick % trace_ticks == 0 {
-    @traces.push(Trace { points: climb.spark.points(), tick })
+    @add(Trace { points: climb.spark.points(), tick })
   }
+}
+
+fn Exposure.add(edit self, take trace: Trace) {
+  var top = @top
+  for point in trace.points { top = max(top, point.y + trace_room) }
+  @top = top
+  @traces.push(trace)
 }
 
 fn Exposure.abandon_above(edit self, height: F64) {
@@ -86,16 +103,6 @@ fn thinned(ghosts: [Trace]) -> List<Trace> {
   others =
     ghosts.filter(trace => trace.cause != :snap).sorted_by(trace => -trace.tick.trailing_zeros())
   others[..min(others.size, most_ghosts - snaps.size)] + snaps
-}
-
-// The height of the topmost light in the picture.
-pub fn Exposure.highest_point(self) -> F64 {
-  var highest = 0.0
-  for trace in @traces + @ghosts {
-    for point in trace.points { highest = max(highest, point.y) }
-  }
-
-  highest
 }
 
 pub fn Trace.height(self) -> F64 { min(@points[0].y, @points[@points.size - 1].y) }
