@@ -1,6 +1,7 @@
 import test_tabs { BoundingBox, BrowserTab, css, wait }
-import ./playing { open_phone, start_on_phone, tally }
+import ./playing { length_percent, open_phone, start_on_phone, switches, tally }
 import ./rules/vector { Vector }
+import ./watching { Watch }
 
 with test_tabs
 
@@ -24,6 +25,11 @@ fn press_mouse(tab: BrowserTab, place: Vector) {
   box = tab.bounding_box(top_layer(tab))
   tab.point_at(top_layer(tab), place.x - box.x, place.y - box.y)
   tab.pointer_down()
+}
+
+fn tap_or_click(tab: BrowserTab, place: Vector, is_finger: Bool) {
+  if is_finger { touch(tab, place) } else { press_mouse(tab, place) }
+  if is_finger { tab.finger_up() } else { tab.pointer_up() }
 }
 
 // Drawing is most of a test's time, so the window is tiny until these ticks have passed.
@@ -139,5 +145,25 @@ test "so does a key that's held into the menu or the last screen, though a new p
     for _ in 0..3 { tab.key_repeat(key) }
     tab.key_up(key)
     expect tab.count(css(".hud")) == 1 and not tab.is_visible("Resume")
+  }
+}
+
+test "Mute mutes and unmutes during a pause, and the climb then goes on from the same tick" {
+  set_time_limit(2m)
+  is_finger = each(true, false)
+  var watch = Watch(:cellar)
+  tab = copy watch.tab
+  mute = middle_of(tab.bounding_box("Mute"))
+  for is_muted in [true, false] {
+    tap_or_click(tab, middle_of(tab.bounding_box("Pause")), is_finger)
+    wait(1s)
+    tap_or_click(tab, mute, is_finger)
+    wait(1s)
+    expect switches(tab) == (true, is_muted)
+    tap_or_click(tab, middle_of(tab.bounding_box("Resume")), is_finger)
+    expect switches(tab) == (false, is_muted)
+    watch.blow_until(:right, watch.twin.clock + 15)
+    expect length_percent(tab) == watch.spark().length_percent()
+    watch.blow(none)
   }
 }
