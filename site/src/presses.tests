@@ -27,6 +27,16 @@ fn press_mouse(tab: BrowserTab, place: Vector) {
   tab.pointer_down()
 }
 
+fn slide(tab: BrowserTab, place: Vector, is_finger: Bool, finger: Int = 1) {
+  box = tab.bounding_box(top_layer(tab))
+  (x, y) = (place.x - box.x, place.y - box.y)
+  if is_finger {
+    tab.finger_move(top_layer(tab), x, y, finger: finger)
+  } else {
+    tab.point_at(top_layer(tab), x, y)
+  }
+}
+
 fn tap_or_click(tab: BrowserTab, place: Vector, is_finger: Bool) {
   if is_finger { touch(tab, place) } else { press_mouse(tab, place) }
   if is_finger { tab.finger_up() } else { tab.pointer_up() }
@@ -165,5 +175,50 @@ test "Mute mutes and unmutes during a pause, and the climb then goes on from the
     watch.blow_until(:right, watch.twin.clock + 15)
     expect length_percent(tab) == watch.spark().length_percent()
     watch.blow(none)
+  }
+}
+
+const windows = [(320, 454), (390, 800), (568, 320), (1280, 800)]
+
+test "muting changes nothing else, by any means, on any screen and in any window" {
+  set_time_limit(5m)
+  screen = each(Screen.title, Screen.climb, Screen.menu)
+  tab = open_phone()
+  for (width, height) in windows {
+    tab.resize(width, height)
+    go_to(tab, if screen == :menu { :climb } else { screen })
+    usual = tab.bounding_box("Mute")
+    go_to(tab, screen)
+    heading = tab.texts(css("h1, h2"))
+    for i, way in ["finger", "mouse", "m", "enter"] {
+      expect tab.bounding_box("Mute") == usual
+      match way {
+        "m" => tab.press("m")
+        "enter" => tab.press_in("Mute", "enter")
+        else => tap_or_click(tab, middle_of(usual), way == "finger")
+      }
+
+      expect (way, switches(tab)) == (way, (screen == :menu, i % 2 == 0))
+      expect tab.texts(css("h1, h2")) == heading
+    }
+  }
+}
+
+test "anywhere else outside the menu resumes, but a drag between there and Mute does nothing" {
+  set_time_limit(5m)
+  is_finger = each(true, false)
+  tab = start_on_phone()
+  (mute, pause) = (middle_of(tab.bounding_box("Mute")), middle_of(tab.bounding_box("Pause")))
+  for place in [pause, mute - Vector(45.0, 0.0), mute + Vector(0.0, 45.0), right_arrow(tab)] {
+    go_to(tab, :menu)
+    for (from, to) in [(mute, place), (place, mute)] {
+      if is_finger { touch(tab, from) } else { press_mouse(tab, from) }
+      slide(tab, to, is_finger)
+      if is_finger { tab.finger_up() } else { tab.pointer_up() }
+      expect (from, to, switches(tab)) == (from, to, (true, false))
+    }
+
+    tap_or_click(tab, place, is_finger)
+    expect (place, switches(tab)) == (place, (false, false))
   }
 }
