@@ -20,10 +20,24 @@ main { position: fixed; inset: 0; overflow: hidden; outline: none; color: #ece7f
 
 .corner { position: absolute; inset: 0.75rem 1rem auto auto; display: flex; gap: 0.4rem }
 
+/* The menu's Mute leaves room for Pause, which is just as wide. */
+dialog .corner {
+  position: fixed;
+  width: auto;
+  margin: 0 0.4rem;
+  padding: 0;
+  overflow: visible;
+  border: 0;
+  background: none;
+  box-shadow: none;
+  color: inherit;
+  translate: -100%;
+}
+
 /* Stet's notices are outside main, and have colors of their own. */
 :where(main) button:not(.primary, .plain) { border: 1px solid var(--rim); background: var(--panel) }
 :where(main) button:not(.primary, .plain):hover { border-color: var(--brass) }
 
 dialog { width: 20rem; border: 1px solid var(--rim); background: #15111f }
 dialog .stack { --gap: 0.6rem }
-dialog button { width: 100% }
+dialog .stack button { width: 100% }

@@ -46,15 +46,19 @@ view Page() {
       :finished => <Darkroom/>
     }
     <div class="corner">
-      <TapButton aria-label="Mute" aria-pressed={sound.is_muted} on.press={sound.toggle()}>
-        if sound.is_muted { <Icon name={icons.volume_x}/> } else { <Icon name={icons.volume_2}/> }
-      </TapButton>
+      if game.phase != :paused { <MuteButton/> }
       if game.phase is :climbing | :paused {
         <TapButton aria-label="Pause" on.press={game.pause()}><Icon name={icons.pause}/></TapButton>
       }
     </div>
     if game.phase == :paused { <PauseMenu/> }
   </main>
+}
+
+view MuteButton() {
+  <TapButton aria-label="Mute" aria-pressed={sound.is_muted} on.press={sound.toggle()}>
+    if sound.is_muted { <Icon name={icons.volume_x}/> } else { <Icon name={icons.volume_2}/> }
+  </TapButton>
 }
 
 view PauseMenu() {
@@ -66,6 +70,8 @@ view PauseMenu() {
       <button on.click={game.show_title()}>"Choose a tower"</button>
       <shortcuts.Sheet commands={commands}/>
     </div>
+    // Nothing outside a dialog can be pressed, so the menu has Mute, and floats it to its corner.
+    <div class="corner" popover="manual" open><MuteButton/></div>
   </dialog.Dialog>
 }
 

@@ -204,7 +204,7 @@ test "muting changes nothing else, by any means, on any screen and in any window
   }
 }
 
-test "anywhere else outside the menu resumes, but a drag between there and Mute does nothing" {
+test "anywhere else outside the menu resumes, and a drag between there and Mute never mutes" {
   set_time_limit(5m)
   is_finger = each(true, false)
   tab = start_on_phone()
@@ -215,7 +215,10 @@ test "anywhere else outside the menu resumes, but a drag between there and Mute 
       if is_finger { touch(tab, from) } else { press_mouse(tab, from) }
       slide(tab, to, is_finger)
       if is_finger { tab.finger_up() } else { tab.pointer_up() }
-      expect (from, to, switches(tab)) == (from, to, (true, false))
+
+      // A mouse that's pressed and let go outside the menu has clicked there, however far it went.
+      expect (from, to, switches(tab)) == (from, to, (is_finger or from == mute, false))
+      go_to(tab, :menu)
     }
 
     tap_or_click(tab, place, is_finger)

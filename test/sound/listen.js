@@ -36,6 +36,11 @@ async function press(...letters) {
   for (const letter of letters) await sendKey("keydown", letter, `Key${letter.toUpperCase()}`)
 }
 
+async function click(selector) {
+  document.querySelector(selector).click()
+  await play(0.3)
+}
+
 // Starts over, and stops in the frame of the first catch.
 async function catchFirefly() {
   await press("r")
@@ -105,6 +110,11 @@ async function playCases() {
   await press("m")
   await expect(audible, "once it's unmuted")
 
+  for (const level of [silent, audible]) {
+    await expectPaused(silent, "as the menu's Mute is pressed", () => click("dialog [aria-label=Mute]"))
+    await expect(level, "after the menu's Mute was pressed")
+  }
+
   await catchFirefly()
   await expectPaused(audible, "while a catch's note rings")
 
@@ -136,8 +146,7 @@ async function playCases() {
 
 async function listen() {
   while (!document.querySelector("#tower-cellar")) await settle()
-  document.querySelector("#tower-cellar").click()
-  await play(0.3)
+  await click("#tower-cellar")
   await playCases()
   audio.resume()
   const samples = (await rendering).getChannelData(0)
