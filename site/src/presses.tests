@@ -1,5 +1,6 @@
-import test_tabs { BoundingBox, BrowserTab, css, wait }
+import test_tabs { BoundingBox, BrowserTab, css, role, wait }
 import ./playing { length_percent, open_phone, start_on_phone, switches, tally }
+import ./rules/ascent { Ascent }
 import ./rules/vector { Vector }
 import ./watching { Watch }
 
@@ -224,4 +225,59 @@ test "anywhere else outside the menu resumes, and a drag between there and Mute 
     tap_or_click(tab, place, is_finger)
     expect (place, switches(tab)) == (place, (false, false))
   }
+}
+
+fn tap_with_second_finger(tab: BrowserTab, button: Str) {
+  touch(tab, middle_of(tab.bounding_box(role(:button, button))), finger: 2)
+  tab.finger_up(finger: 2)
+}
+
+test "a second finger taps the menu's buttons, and the first then lifts without pressing anything" {
+  set_time_limit(2m)
+  (button, ticks) = each(("Resume", 180), ("Start over", 120), ("Choose a tower", 0))
+  tab = start_on_phone()
+  wait(1s)
+  touch(tab, right_arrow(tab))
+  tap_with_second_finger(tab, "Pause")
+  tap_with_second_finger(tab, button)
+  expect not tab.is_visible("Resume")
+  wait(1s)
+  tab.finger_up()
+  wait(1s)
+  expect switches(tab) == (false, false)
+  if button == "Choose a tower" {
+    expect tab.texts(css("h1")) == ["The Climbing Spark"]
+  } else {
+    var twin = Ascent(:tower(:cellar))
+    for _ in 0..ticks { _ = twin.tick(none) }
+    expect length_percent(tab) == twin.climb.spark.length_percent()
+  }
+}
+
+test "a finger that slides off a button, or scrolls the menu, presses nothing" {
+  set_time_limit(2m)
+  has_thumb_down = each(false, true)
+  tab = start_on_phone()
+  wait(1s)
+  if has_thumb_down { touch(tab, right_arrow(tab)) }
+  tap_with_second_finger(tab, "Pause")
+  wait(1s)
+  paused_at = length_percent(tab)
+  touch(tab, middle_of(tab.bounding_box(role(:button, "Start over"))), finger: 2)
+  slide(tab, middle_of(tab.bounding_box(css("h2"))), true, finger: 2)
+  tab.finger_up(finger: 2)
+  wait(1s)
+  expect tab.is_visible("Resume") and length_percent(tab) == paused_at
+  if has_thumb_down { return }
+
+  // This menu doesn't fit, so the button goes up with the finger, which lifts while it's still on
+  // it.
+  tab.resize(568, 320)
+  button = tab.bounding_box(role(:button, "Start over"))
+  touch(tab, middle_of(button))
+  slide(tab, middle_of(button) - Vector(0.0, 30.0), true)
+  tab.finger_up()
+  wait(1s)
+  expect tab.is_visible("Resume") and length_percent(tab) == paused_at
+  expect tab.bounding_box(role(:button, "Start over")).y < button.y - 10.0
 }
