@@ -281,3 +281,94 @@ test "a finger that slides off a button, or scrolls the menu, presses nothing" {
   expect tab.is_visible("Resume") and length_percent(tab) == paused_at
   expect tab.bounding_box(role(:button, "Start over")).y < button.y - 10.0
 }
+
+// What a press has led to: the switches, a tower's figures, and any refusal.
+fn outcome(tab: BrowserTab) -> ((Bool, Bool), List<Text>, Int) {
+  is_storm = tab.address().contains("storm")
+  (switches(tab), if is_storm { ["a storm"] } else { tally(tab) }, tab.count(role(:alert)))
+}
+
+// Loads the game afresh, and goes to a screen by way of a climb in which a thumb comes down.
+fn arrive(tab: BrowserTab, screen: Screen, has_thumb_down: Bool) {
+  tab.store(:local, "climbing-spark-muted", none)
+  tab.visit("/")
+  go_to(tab, :climb)
+  if has_thumb_down { touch(tab, right_arrow(tab)) }
+  go_to(tab, screen)
+}
+
+test "beside a thumb, a tap on any button does what a click does, unless it has been off it" {
+  set_time_limit(5m)
+  screen = each(Screen.title, Screen.climb, Screen.menu)
+  tab = open_phone()
+  arrive(tab, screen, false)
+  for place in tab.bounding_boxes(css("button")).map(middle_of) {
+    arrive(tab, screen, false)
+    tap_or_click(tab, place, false)
+    clicked = outcome(tab)
+
+    arrive(tab, screen, true)
+    before = outcome(tab)
+    touch(tab, place, finger: 2)
+    for to in [place + Vector(0.0, 50.0), place] { slide(tab, to, true, finger: 2) }
+    tab.finger_up(finger: 2)
+    expect (place, outcome(tab)) == (place, before)
+
+    touch(tab, place, finger: 2)
+    tab.finger_up(finger: 2)
+    expect (place, outcome(tab)) == (place, clicked)
+    tab.finger_up()
+    expect (place, outcome(tab)) == (place, clicked)
+  }
+}
+
+test "the last screen takes a second finger at once, while a thumb is still down from the climb" {
+  set_time_limit(5m)
+  (button, heading) = each(
+    ("Next tower", "II · The Forked Stair"),
+    ("Climb again", "I · The Cellar Coil"),
+    ("Choose a tower", "The Climbing Spark"),
+  )
+
+  tab = start_on_phone()
+  tab.resize(844, 390)
+  skip_ticks(tab, 2160)
+  touch(tab, right_arrow(tab))
+  wait(1s)
+  tap_with_second_finger(tab, "Save picture")
+
+  // The file comes even if the screen is left at once.
+  tap_with_second_finger(tab, button)
+  expect tab.texts(css("h1")) == [heading]
+  while tab.downloads().is_empty() { wait(10ms) }
+  tab.finger_up()
+  wait(1s)
+  expect tab.texts(css("h1")) == [heading] and tab.downloads().size == 1
+}
+
+test "a finger that rests outside the menu, and drifts, neither resumes nor stops another's taps" {
+  set_time_limit(2m)
+  drift = each(0.0, 40.0)
+  tab = start_on_phone()
+  go_to(tab, :menu)
+  for (button, is_paused) in [("Mute", true), ("Resume", false)] {
+    touch(tab, right_arrow(tab))
+    slide(tab, right_arrow(tab) - Vector(0.0, drift), true)
+    tap_with_second_finger(tab, button)
+    tab.finger_up()
+    expect switches(tab) == (is_paused, true)
+  }
+}
+
+test "a second finger resumes from outside the menu, but not from its words or its edge" {
+  set_time_limit(2m)
+  tab = start_on_phone()
+  touch(tab, right_arrow(tab))
+  tap_with_second_finger(tab, "Pause")
+  menu = tab.bounding_box(css("dialog"))
+  for (down, is_paused) in [(40.0, true), (10.0, true), (-30.0, false)] {
+    touch(tab, Vector(menu.x + 60.0, menu.y + down), finger: 2)
+    tab.finger_up(finger: 2)
+    expect switches(tab) == (is_paused, false)
+  }
+}
