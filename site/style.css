@@ -18,7 +18,8 @@ main { position: fixed; inset: 0; overflow: hidden; outline: none; color: #ece7f
 
 #stage { position: absolute; inset: 0; width: 100%; height: 100%; touch-action: none; user-select: none }
 
-.corner { position: absolute; inset: 0.75rem 1rem auto auto; display: flex; gap: 0.4rem }
+/* A hurried tap that rolls a little mustn't be taken for a scroll. */
+.corner { position: absolute; inset: 0.75rem 1rem auto auto; display: flex; gap: 0.4rem; touch-action: none }
 
 /* The menu's Mute leaves room for Pause, which is just as wide. */
 dialog .corner {

@@ -10,6 +10,7 @@ import ./hud { Hud }
 import ./plate { Plate }
 import ./presses
 import ./rules/spark { Spark }
+import ./rules/vector { Vector }
 import ./sound
 import ./stage { Stage }
 import ./tap_button { TapButton }
@@ -18,6 +19,9 @@ import ./title { Title }
 // Only the stage's frames move the arc.
 claim never uses Spark.tick except [game.advance]
 claim never uses game.advance except [stage.animate]
+
+// How far a finger may move, in pixels, and still have tapped.
+const tap_slack = 15.0
 
 type Command = pause | restart | mute
 
@@ -48,7 +52,9 @@ view Page() {
     <div class="corner">
       if game.phase != :paused { <MuteButton/> }
       if game.phase is :climbing | :paused {
-        <TapButton aria-label="Pause" on.press={game.pause()}><Icon name={icons.pause}/></TapButton>
+        <TapButton class="icon" aria-label="Pause" on.press={game.pause()}>
+          <Icon name={icons.pause}/>
+        </TapButton>
       }
     </div>
     if game.phase == :paused { <PauseMenu/> }
@@ -56,23 +62,39 @@ view Page() {
 }
 
 view MuteButton() {
-  <TapButton aria-label="Mute" aria-pressed={sound.is_muted} on.press={sound.toggle()}>
+  <TapButton class="icon" aria-label="Mute" aria-pressed={sound.is_muted} on.press={sound.toggle()}>
     if sound.is_muted { <Icon name={icons.volume_x}/> } else { <Icon name={icons.volume_2}/> }
   </TapButton>
 }
 
 view PauseMenu() {
-  <dialog.Dialog aria-label="Paused" on.close={game.resume()} on.keydown={press_menu_key(event)}>
+  // The dialog closes at a click outside it, which a second finger doesn't make. Only the latest
+  // press counts, so a finger can rest there while another taps Mute.
+  var latest_press: PointerEvent? = none
+
+  <dialog.Dialog
+    aria-label="Paused"
+    on.close={game.resume()}
+    on.keydown={press_menu_key(event)}
+    on.pointerdown={@latest_press = event}
+    on.pointerup={if @latest_press is some(down) and is_tap_outside(down, event) { game.resume() }}
+  >
     <div class="stack">
       <h2>"Paused"</h2>
-      <button class="primary" autofocus on.click={game.resume()}>"Resume"</button>
-      <button on.click={game.start_over()}>"Start over"</button>
-      <button on.click={game.show_title()}>"Choose a tower"</button>
+      <TapButton class="primary" autofocus on.press={game.resume()}>"Resume"</TapButton>
+      <TapButton on.press={game.start_over()}>"Start over"</TapButton>
+      <TapButton on.press={game.show_title()}>"Choose a tower"</TapButton>
       <shortcuts.Sheet commands={commands}/>
     </div>
     // Nothing outside a dialog can be pressed, so the menu has Mute, and floats it to its corner.
     <div class="corner" popover="manual" open><MuteButton/></div>
   </dialog.Dialog>
+}
+
+fn is_tap_outside(down: PointerEvent, up: PointerEvent) -> Bool {
+  is_inside = 0.0 <= down.x <= down.width and 0.0 <= down.y <= down.height
+  slide = Vector(up.client_x - down.client_x, up.client_y - down.client_y).length()
+  down.touch and down.id == up.id and down.target_is_self and not is_inside and slide <= tap_slack
 }
 
 fn press_key(event: KeyEvent) {

@@ -8,11 +8,18 @@ import ./hud { Tally }
 import ./notebook
 import ./rules/honors { Seal, earned_by }
 import ./seals { SealMark }
+import ./tap_button { TapButton }
 
 pub view Darkroom() {
   var has_save_failed = false
   live course = game.ascent.course
   live next = if @course is :tower(level) { level.next() } else { none }
+
+  action save() {
+    skip if running
+
+    @has_save_failed = not await save_print()
+  }
 
   <section class="darkroom">
     <div class="print">
@@ -50,21 +57,21 @@ pub view Darkroom() {
       <p class="keeping">"The picture is kept only if you save it."</p>
       <div class="choices">
         if @next is some(next) {
-          <button class="primary" autofocus on.click={game.start(:tower(next))}>
+          <TapButton class="primary" autofocus on.press={game.start(:tower(next))}>
             "Next tower"
-          </button>
+          </TapButton>
         }
         if @course is :storm(_) {
-          <button class="primary" autofocus on.click={game.start_over()}>"Same storm"</button>
-          <button on.click={game.start_random_storm()}>"Random storm"</button>
+          <TapButton class="primary" autofocus on.press={game.start_over()}>"Same storm"</TapButton>
+          <TapButton on.press={game.start_random_storm()}>"Random storm"</TapButton>
         }
-        <button on.click={@has_save_failed = not await save_print()}>"Save picture"</button>
+        <TapButton aria-busy={save.running} on.press={save()}>"Save picture"</TapButton>
         if @course is :tower(_) {
-          <button on.click={game.start_over()}>"Climb again"</button>
+          <TapButton on.press={game.start_over()}>"Climb again"</TapButton>
         }
-        <button autofocus={@course is :tower(_) and @next is none} on.click={game.show_title()}>
+        <TapButton autofocus={@course is :tower(_) and @next is none} on.press={game.show_title()}>
           "Choose a tower"
-        </button>
+        </TapButton>
       </div>
       if @has_save_failed {
         <p role="alert">"This browser couldn't make a file of the picture."</p>

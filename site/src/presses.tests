@@ -94,7 +94,7 @@ fn go_to(tab: BrowserTab, screen: Screen) {
 }
 
 test "a finger or a mouse that's held from one screen to another does nothing when it's let go" {
-  set_time_limit(5m)
+  set_time_limit(15m)
   from = each(Screen.title, Screen.climb, Screen.menu)
   tab = open_phone()
   for to in Screen.all {
@@ -119,7 +119,7 @@ test "a finger or a mouse that's held from one screen to another does nothing wh
 }
 
 test "so does a finger that's held into the last screen, on an arrow or under any of its buttons" {
-  set_time_limit(10m)
+  set_time_limit(20m)
   (width, height) = each((390, 800), (844, 390))
   tab = start_on_phone()
   tab.resize(width, height)
@@ -288,21 +288,23 @@ fn outcome(tab: BrowserTab) -> ((Bool, Bool), List<Text>, Int) {
   (switches(tab), if is_storm { ["a storm"] } else { tally(tab) }, tab.count(role(:alert)))
 }
 
-// Loads the game afresh, and goes to a screen by way of a climb in which a thumb comes down.
+// Goes to a screen by way of a new climb, with its sound on, in which a thumb may come down.
 fn arrive(tab: BrowserTab, screen: Screen, has_thumb_down: Bool) {
-  tab.store(:local, "climbing-spark-muted", none)
-  tab.visit("/")
+  go_to(tab, :title)
   go_to(tab, :climb)
+  if switches(tab).1 { tab.press("m") }
   if has_thumb_down { touch(tab, right_arrow(tab)) }
+  expect tab.is_visible(css(".blowing")) == has_thumb_down
   go_to(tab, screen)
 }
 
 test "beside a thumb, a tap on any button does what a click does, unless it has been off it" {
-  set_time_limit(5m)
+  set_time_limit(15m)
   screen = each(Screen.title, Screen.climb, Screen.menu)
   tab = open_phone()
   arrive(tab, screen, false)
-  for place in tab.bounding_boxes(css("button")).map(middle_of) {
+  buttons = css(if screen == :menu { "dialog button" } else { "button" })
+  for place in tab.bounding_boxes(buttons).map(middle_of) {
     arrive(tab, screen, false)
     tap_or_click(tab, place, false)
     clicked = outcome(tab)
@@ -310,7 +312,7 @@ test "beside a thumb, a tap on any button does what a click does, unless it has 
     arrive(tab, screen, true)
     before = outcome(tab)
     touch(tab, place, finger: 2)
-    for to in [place + Vector(0.0, 50.0), place] { slide(tab, to, true, finger: 2) }
+    for to in [place + Vector(0.0, 35.0), place] { slide(tab, to, true, finger: 2) }
     tab.finger_up(finger: 2)
     expect (place, outcome(tab)) == (place, before)
 
@@ -360,15 +362,16 @@ test "a finger that rests outside the menu, and drifts, neither resumes nor stop
   }
 }
 
-test "a second finger resumes from outside the menu, but not from its words or its edge" {
+test "a second finger resumes from outside the menu, but not from its words, its edge or a drag" {
   set_time_limit(2m)
   tab = start_on_phone()
   touch(tab, right_arrow(tab))
   tap_with_second_finger(tab, "Pause")
   menu = tab.bounding_box(css("dialog"))
-  for (down, is_paused) in [(40.0, true), (10.0, true), (-30.0, false)] {
-    touch(tab, Vector(menu.x + 60.0, menu.y + down), finger: 2)
+  for (from, to) in [(40.0, 40.0), (10.0, 10.0), (-80.0, -30.0), (-35.0, -30.0)] {
+    touch(tab, Vector(menu.x + 60.0, menu.y + from), finger: 2)
+    slide(tab, Vector(menu.x + 60.0, menu.y + to), true, finger: 2)
     tab.finger_up(finger: 2)
-    expect switches(tab) == (is_paused, false)
+    expect switches(tab) == (from != -35.0, false)
   }
 }

@@ -5,7 +5,7 @@ h2 small { margin-left: 0.3rem; font-size: 0.9rem; color: var(--faded) }
 
 .pair, form { display: grid; grid-template-columns: repeat(2, minmax(0, 1fr)); gap: 0.5rem }
 
-form > * { width: 100% }
+form > :global(*) { width: 100% }
 input { border-color: var(--rim); background: #07060fe0 }
 
 #refusal { font-size: 0.95rem; color: #ffb3ab }

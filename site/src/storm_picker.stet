@@ -4,6 +4,7 @@ import locale
 import ./game
 import ./notebook
 import ./rules/storm { last_storm, read_storm_number }
+import ./tap_button { TapButton }
 
 pub view StormPicker() {
   var typed = from_address()
@@ -20,8 +21,8 @@ pub view StormPicker() {
   <section class="storms" aria-labelledby="storms-heading">
     <h2 id="storms-heading">"Storms" <small>" 15 floors on a draining jar"</small></h2>
     <div class="pair">
-      <button on.click={choose(todays_number())}>"Today's storm"</button>
-      <button on.click={game.start_random_storm()}>"Random storm"</button>
+      <TapButton on.press={choose(todays_number())}>"Today's storm"</TapButton>
+      <TapButton on.press={game.start_random_storm()}>"Random storm"</TapButton>
     </div>
     <form on.submit={choose(copy @typed)}>
       <input
@@ -35,7 +36,9 @@ pub view StormPicker() {
         on.input={@is_refused = false}
       />
       // Someone who has followed a link needs only to press Enter.
-      <button autofocus={game.storm_in_address() is not none}>"Start storm"</button>
+      <TapButton autofocus={game.storm_in_address() is not none} on.press={choose(copy @typed)}>
+        "Start storm"
+      </TapButton>
     </form>
     if @is_refused {
       <p id="refusal" role="alert" on.mount={element.scroll_into_view(block: :nearest)}>
@@ -52,9 +55,9 @@ view LatestStorms() {
   if not @listed.is_empty() {
     <nav aria-label="Latest storms">
       for i, (number, best) in @listed key i {
-        <button class="plain latest" on.click={game.start(:storm(number))}>
+        <TapButton class="plain latest" on.press={game.start(:storm(number))}>
           <strong>"Storm {number}"</strong> " " <small>{best.words()}</small>
-        </button>
+        </TapButton>
       }
     </nav>
   }

@@ -5,6 +5,7 @@ import ./rules/honors { Seal }
 import ./rules/levels { Level }
 import ./seals { SealMark }
 import ./storm_picker { StormPicker }
+import ./tap_button { TapButton }
 
 pub view Title() {
   <section class="title">
@@ -28,11 +29,11 @@ pub view Title() {
 view TowerButton(level: Level) {
   live best = notebook.best(level)
 
-  <button
+  <TapButton
     class="plain tower"
     id="tower-{level.name}"
     autofocus={level == :cellar and game.storm_in_address() is none}
-    on.click={game.start(:tower(level))}
+    on.press={game.start(:tower(level))}
   >
     <span class="numeral">{level.numeral}</span>
     <span class="name">
@@ -46,5 +47,5 @@ view TowerButton(level: Level) {
         <SealMark seal={seal} is_earned={@best.seals.has(seal)}/>
       }
     </span>
-  </button>
+  </TapButton>
 }
