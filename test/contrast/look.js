@@ -1,0 +1,82 @@
+// Plays the game in the page, by frames that this gives out, and reads a gauge as an eye would.
+const waiting = new Map()
+let requests = 0, now = 0
+window.requestAnimationFrame = callback => (waiting.set(++requests, callback), requests)
+window.cancelAnimationFrame = id => waiting.delete(id)
+
+function settle() {
+  const { port1, port2 } = new MessageChannel()
+  return new Promise(done => { port1.onmessage = done; port2.postMessage(0) })
+}
+
+async function playFrame(ticks) {
+  now += ticks * 1000 / 60
+  const due = [...waiting.values()]
+  waiting.clear()
+  for (const callback of due) callback(now)
+  await settle()
+}
+
+async function sendKey(key, code = key) {
+  document.querySelector("main").dispatchEvent(new KeyboardEvent("keydown", { key, code, bubbles: true }))
+  await settle()
+}
+
+// Starts storm 7 afresh, and plays it with a key held down, or none.
+async function playStorm(ticks, key) {
+  await playFrame(0)
+  const field = document.querySelector("input")
+  if (field) {
+    field.value = "7"
+    field.dispatchEvent(new InputEvent("input", { bubbles: true }))
+    field.form.requestSubmit()
+  }
+
+  await sendKey("r", "KeyR")
+  if (key) await sendKey(key)
+  for (let tick = 0; tick < ticks; tick += 5) await playFrame(5)
+}
+
+// Gives the relative luminance of any pixel of a PNG.
+async function luminances(base64) {
+  const picture = await createImageBitmap(new Blob([Uint8Array.from(atob(base64), c => c.charCodeAt())]))
+  const pen = new OffscreenCanvas(picture.width, picture.height).getContext("2d")
+  pen.drawImage(picture, 0, 0)
+  return (x, y) => {
+    const [r, g, b] = [...pen.getImageData(x, y, 1, 1).data].map(level => (level / 255) ** 2.2)
+    return 0.2126 * r + 0.7152 * g + 0.0722 * b
+  }
+}
+
+// What's wrong with the look of the "length" gauge or the "jar", if it's filled by this share.
+async function faultsOf(gauge, share, picture) {
+  const luminanceAt = await luminances(picture)
+  const element = document.querySelector(gauge === "jar" ? ".glass" : "[role=meter]")
+  const box = element.getBoundingClientRect()
+  const [left, top, right, bottom] = [box.left, box.top, box.right, box.bottom].map(Math.round)
+  const [middleX, middleY] = [(left + right) >> 1, (top + bottom) >> 1]
+
+  // Ink has three times the contrast with the panel that's just beside the gauge.
+  const panel = luminanceAt(left - 3, middleY) + 0.05
+  const isInk = ([x, y]) => {
+    const here = luminanceAt(x, y) + 0.05
+    return Math.max(here / panel, panel / here) >= 3
+  }
+
+  const faults = []
+  const edges = [[left, middleY], [right - 1, middleY], [middleX, top], [middleX, bottom - 1]]
+  if (!edges.every(isInk)) faults.push("doesn't show its whole extent")
+
+  // These go inside its border, from the end where it starts to fill.
+  const rim = element.clientLeft
+  const inside = gauge === "jar"
+    ? Array.from({ length: bottom - top - 2 * rim }, (_, i) => [middleX, bottom - rim - 1 - i])
+    : Array.from({ length: right - left - 2 * rim }, (_, i) => [left + rim + i, middleY])
+  const isWrong = (place, i) =>
+    Math.abs(i + 0.5 - share * inside.length) > 1.5 && isInk(place) !== i < share * inside.length
+  if (inside.some(isWrong)) {
+    faults.push(`should look ${share} full, but is ${inside.map(place => +isInk(place)).join("")}`)
+  }
+
+  return faults
+}
