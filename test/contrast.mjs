@@ -3,40 +3,59 @@
 // Chromium with high contrast, and reads the gauges from pictures of the window.
 import { runInChromium } from "./chromium/run.mjs"
 
+const windows = [[1280, 800], [390, 800], [844, 390], [320, 454]]
+
 await runInChromium("test/contrast/look.js", async send => {
   const failures = []
-  for (const theme of ["dark", "light"]) {
-    const features = { "forced-colors": "active", "prefers-color-scheme": theme }
-    await send("Emulation.setEmulatedMedia", {
-      features: Object.entries(features).map(([name, value]) => ({ name, value })),
-    })
 
-    const call = async (name, ...values) => {
-      const expression = `${name}(...${JSON.stringify(values)})`
-      const reply = await send("Runtime.evaluate", { expression, awaitPromise: true, returnByValue: true })
-      if (reply.exceptionDetails) throw new Error(reply.result.description)
-      return reply.result.value
-    }
-
-    const resize = (width, height) =>
-      send("Emulation.setDeviceMetricsOverride", { width, height, deviceScaleFactor: 1, mobile: false })
-
-    // Starts storm 7, plays it, and expects each gauge to look filled by that share.
-    async function expectAfter(ticks, key, shares) {
-      await resize(160, 100)
-      await call("playStorm", ticks, key)
-      await resize(1280, 800)
-      const { data } = await send("Page.captureScreenshot")
-      for (const [gauge, share] of Object.entries(shares)) {
-        const faults = await call("faultsOf", gauge, share, data)
-        failures.push(...faults.map(fault => `In ${theme}, at tick ${ticks}, the ${gauge} ${fault}.`))
-      }
-    }
-
-    await expectAfter(0, null, { jar: 1 })
-    await expectAfter(200, "ArrowRight", { length: 0.99, jar: 0.89 })
-    await expectAfter(900, null, { jar: 0.5 })
+  async function call(name, ...values) {
+    const expression = `${name}(...${JSON.stringify(values)})`
+    const reply = await send("Runtime.evaluate", { expression, awaitPromise: true, returnByValue: true })
+    if (reply.exceptionDetails) throw new Error(reply.result.description)
+    return reply.result.value
   }
 
+  const resize = (width, height) =>
+    send("Emulation.setDeviceMetricsOverride", { width, height, deviceScaleFactor: 1, mobile: false })
+
+  // Reduced motion stills a low jar's throb.
+  const forceColors = theme => send("Emulation.setEmulatedMedia", {
+    features: [
+      { name: "forced-colors", value: "active" },
+      { name: "prefers-color-scheme", value: theme },
+      { name: "prefers-reduced-motion", value: "reduce" },
+    ],
+  })
+
+  // Each gauge has to look as full as the page says that it is, unless its share is given.
+  async function expectAfter(course, ticks, key, given = {}) {
+    await resize(160, 100)
+    await call("play", course, ticks, key)
+    const shares = { ...await call("sharesShown"), ...given }
+    for (const theme of ["dark", "light"]) {
+      await forceColors(theme)
+      for (const [width, height] of windows) {
+        await resize(width, height)
+        const { data } = await send("Page.captureScreenshot")
+        const when = `At tick ${ticks} of the ${course}, in ${theme} at ${width} by ${height}`
+        for (const [gauge, share] of Object.entries(shares)) {
+          for (const fault of await call("faultsOf", gauge, share, data)) {
+            failures.push(`${when}, the ${gauge} ${fault}.`)
+          }
+        }
+      }
+    }
+  }
+
+  // A touch screen's buttons are larger.
+  await send("Emulation.setTouchEmulationEnabled", { enabled: true })
+  await expectAfter("storm", 0, null, { jar: 1 })
+  await expectAfter("storm", 200, "ArrowRight", { length: 0.99, jar: 0.89 })
+  await expectAfter("storm", 900, null, { jar: 0.5 })
+
+  // These have a refill, a spill in the dark, a low jar and an empty one.
+  for (const ticks of [245, 285]) await expectAfter("storm", ticks, "ArrowRight")
+  for (const ticks of [1600, 1810]) await expectAfter("storm", ticks, null)
+  for (const ticks of [50, 200]) await expectAfter("tower", ticks, "ArrowRight")
   return failures
 })

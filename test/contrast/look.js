@@ -17,24 +17,38 @@ async function playFrame(ticks) {
   await settle()
 }
 
-async function sendKey(key, code = key) {
-  document.querySelector("main").dispatchEvent(new KeyboardEvent("keydown", { key, code, bubbles: true }))
+async function holdKey(key) {
+  document.querySelector("main")
+    .dispatchEvent(new KeyboardEvent("keydown", { key, code: key, bubbles: true }))
   await settle()
 }
 
-// Starts storm 7 afresh, and plays it with a key held down, or none.
-async function playStorm(ticks, key) {
+async function click(selector) {
+  document.querySelector(selector).click()
+  await settle()
+}
+
+// Starts the "storm", which is number 7, or the first "tower", and plays with a key held, or none.
+async function play(course, ticks, key) {
   await playFrame(0)
-  const field = document.querySelector("input")
-  if (field) {
-    field.value = "7"
-    field.dispatchEvent(new InputEvent("input", { bubbles: true }))
-    field.form.requestSubmit()
+  if (document.querySelector(".hud")) {
+    await click("[aria-label=Pause]")
+    await click("dialog .stack > button:last-of-type")
   }
 
-  await sendKey("r", "KeyR")
-  if (key) await sendKey(key)
+  const field = document.querySelector("input")
+  field.value = "7"
+  field.dispatchEvent(new InputEvent("input", { bubbles: true }))
+  await click(course === "storm" ? "form button" : "#tower-cellar")
+  if (key) await holdKey(key)
   for (let tick = 0; tick < ticks; tick += 5) await playFrame(5)
+}
+
+// The page's tests check these figures.
+function sharesShown() {
+  const length = document.querySelector("[role=meter]").ariaValueNow / 100
+  const level = document.querySelector(".level")
+  return level ? { length, jar: parseFloat(level.style.height) / 100 } : { length }
 }
 
 // Gives the relative luminance of any pixel of a PNG.
@@ -72,8 +86,12 @@ async function faultsOf(gauge, share, picture) {
   const inside = gauge === "jar"
     ? Array.from({ length: bottom - top - 2 * rim }, (_, i) => [middleX, bottom - rim - 1 - i])
     : Array.from({ length: right - left - 2 * rim }, (_, i) => [left + rim + i, middleY])
+  const level = share * inside.length
+
+  // A low jar has a warning sign in it, above its level.
+  const signBottom = element.querySelector("svg")?.getBoundingClientRect().bottom ?? 0
   const isWrong = (place, i) =>
-    Math.abs(i + 0.5 - share * inside.length) > 1.5 && isInk(place) !== i < share * inside.length
+    place[1] > signBottom && Math.abs(i + 0.5 - level) > 1.5 && isInk(place) !== (i < level)
   if (inside.some(isWrong)) {
     faults.push(`should look ${share} full, but is ${inside.map(place => +isInk(place)).join("")}`)
   }
