@@ -111,3 +111,14 @@ p.showing {
   [role="meter"] { flex: 1; margin: 0 }
   p.showing { max-width: calc(100% - 1rem); margin-top: 0.25rem }
 }
+
+/* Forced colors drop gradients, so the scale is one color in a frame. */
+@media (forced-colors: active) {
+  [role="meter"] { border: 1px solid CanvasText; background: Highlight }
+  [role="meter"] div { background: Canvas }
+}
+
+/* A touch screen's larger buttons would hide the end of that frame. */
+@media (forced-colors: active) and (pointer: coarse) and (max-aspect-ratio: 7/5) {
+  [role="meter"] { margin-right: 1rem }
+}

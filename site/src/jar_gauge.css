@@ -62,3 +62,9 @@ strong { align-self: start; font-size: 1.7em; font-weight: 400; font-variant-num
   .jar { grid-template-columns: 1.8em 3em; column-gap: 0.4em; font-size: 0.8rem; outline-offset: 0 }
   .glass { height: 2.3em }
 }
+
+/* Forced colors drop gradients, and blank any background that isn't one of their own. */
+@media (forced-colors: active) {
+  .level, .low .level { background: Highlight }
+  .refill, .glass::before, .glass::after { background: CanvasText }
+}
