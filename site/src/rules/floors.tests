@@ -17,6 +17,25 @@ fn puff(floor: Floor, start: Int, ticks: Int) -> Climb {
   try_floor(floor, tick => start <= tick < start + ticks)
 }
 
+// These were recorded from the game, so that a shared number goes on meaning the same shapes.
+test "each kind of floor, left alone, reaches its top or first snaps at its own tick" {
+  topped = [
+    (vase, 468), (slalom, 631), (throne, 483), (throat, 527), (belly, 603), (detour, 628),
+    (dead_end, 600), (breeze, 517), (crosswinds, 731), (cabinet, 525), (funnel, 609), (lure, 627),
+    (lyre, 663), (flue, 619), (louvers, 752), (alembic, 811),
+  ]
+
+  for (kind, tick) in topped {
+    climb = puff(kind, 0, 0)
+    expect (climb.ticks, climb.snaps, climb.is_finished()) == (tick, 0, true)
+  }
+
+  for (kind, tick) in [(chasm, 399), (gale, 254), (post, 570), (island, 713)] {
+    climb = puff(kind, 0, 0)
+    expect (climb.ticks, climb.snaps, climb.is_finished()) == (tick, 1, false)
+  }
+}
+
 test "the chasm, the gale and the post each snap an arc that's left alone" {
   expect puff(each(chasm, gale, post), 0, 0).snaps == 1
 }

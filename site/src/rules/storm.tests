@@ -90,3 +90,17 @@ test "a player who catches well wins with no snap" {
   expect pass_floors(edit climb, dealt) is not none
   expect climb.is_finished() and climb.snaps == 0
 }
+
+test "the pilot wins three recorded storms at the same tick, with the same charge and jar" {
+  set_time_limit(2m)
+  (number, tick, summary, jar) = each(
+    (1, 9197, "1140 kV, 38 of 38 fireflies, 0 snaps", 1419),
+    (20270108, 9017, "1100 kV, 39 of 43 fireflies, 0 snaps", 1613),
+    (99999999, 9105, "1030 kV, 36 of 38 fireflies, 0 snaps", 1117),
+  )
+
+  dealt = storm_floors(number)
+  var climb = stack(dealt, jar: brim)
+  expect pass_floors(edit climb, dealt) is not none and climb.is_finished()
+  expect climb.ticks == tick and climb.summary() == summary and climb.jar == jar
+}
