@@ -47,6 +47,17 @@ test "each of the four keys blows its own way" {
   }
 }
 
+test "an arrow doesn't blow with Ctrl, Alt or Meta, and does with Shift" {
+  tab = start(:cellar)
+  for modifier in ["ctrl", "alt", "meta", "shift"] {
+    tab.key_down(modifier)
+    tab.key_down("right")
+    expect (modifier, tab.is_visible(css(".blowing"))) == (modifier, modifier == "shift")
+    tab.key_up("right")
+    tab.key_up(modifier)
+  }
+}
+
 test "the latest key wins, and letting it go returns to the one that's still held" {
   tab = start(:cellar)
   tab.key_down("left")
@@ -215,6 +226,18 @@ test "the pause menu starts the same tower over, or goes back to the title" {
   tab.click("Pause")
   tab.click("Choose a tower")
   expect tab.count(css(".tower")) == 5
+}
+
+test "R during a pause starts the climb over, and closes the menu" {
+  set_time_limit(2m)
+  tab = start(:cellar)
+  wait(2s)
+  tab.press("p")
+  expect tab.is_visible("Resume") and length_percent(tab) > 15
+  tab.press("r")
+  expect not tab.is_visible("Resume") and length_percent(tab) == 5
+  wait(2s)
+  expect length_percent(tab) > 15
 }
 
 test "the sound is muted by its button or by M, and stays so after a reload" {

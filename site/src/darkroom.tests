@@ -267,6 +267,38 @@ test "a lost storm's photograph has just the floor that was entered, with the fa
   expect tab.texts(css("h1, .jar strong")) == ["Storm 7", "30 s"]
 }
 
+test "an idle storm runs low and is printed, with or without motion, and no key leaves its screen" {
+  set_time_limit(5m)
+  var watch = watch_storm(7)
+  tab = copy watch.tab
+  tab.set_reduced_motion(each(false, true))
+  watch.look_away()
+  watch.blow_until(none, 1560)
+  expect tab.texts(css(".jar span, .jar strong")) == ["Low!", "4 s"]
+  expect becomes_true(10s, () => tab.is_visible("Save picture"))
+  tab.resize(640, 385)
+  last_screen = tab.screen()
+  for key in ["r", "p", "escape"] {
+    tab.press(key)
+    wait(250ms)
+    expect (key, tab.screen()) == (key, last_screen)
+  }
+
+  expect saved_size(tab, "climbing-spark-storm-7.png") == (2312.0, 1355.0)
+}
+
+test "the last tower's screen has no next tower, and its whole climb is printed" {
+  set_time_limit(10m)
+  tab = start(:spire)
+  tab.resize(160, 100)
+  follow_route(tab, :spire)
+  tab.resize(1280, 800)
+  expect tally(tab) == ["580 kV", "20 of 20", "0"]
+  expect tab.texts(css(".choices button")) == ["Save picture", "Climb again", "Choose a tower"]
+  expect tab.is_focused("Choose a tower")
+  expect saved_size(tab, "climbing-spark-spire.png") == (3052.0, 1935.0)
+}
+
 test "a storm is won on a phone, with its jar and floors in sight, and all 15 floors are printed" {
   set_time_limit(20m)
   var watch = watch_storm(20270108)
