@@ -2,7 +2,7 @@
 // that this gives out, so the samples are the same however slow the machine is.
 const frameSeconds = 0.05
 const sampleRate = 23040 // A frame is then a whole number of Web Audio's blocks.
-const audio = new OfflineAudioContext(1, 180 * sampleRate, sampleRate)
+const audio = new OfflineAudioContext(1, 240 * sampleRate, sampleRate)
 window.AudioContext = function () { return audio }
 
 const waiting = new Map()
@@ -69,6 +69,26 @@ async function passSpoiledFloor() {
 async function reachTop() {
   await press("r")
   while (!localStorage.getItem("climbing-spark")) await playFrame()
+}
+
+// Starts storm 7 from a climb's pause menu, or from its own last screen, and stops as it's lost.
+async function loseStorm() {
+  if (document.querySelector(".hud")) {
+    await press("p")
+    await click("dialog .stack > button:last-of-type")
+    const field = document.querySelector("input")
+    field.value = "7"
+    field.dispatchEvent(new InputEvent("input", { bubbles: true }))
+  }
+
+  await click("form button, .choices .primary")
+  while (document.querySelector(".jar strong").textContent !== "0 s") await playFrame()
+}
+
+// The last screen comes 100 ticks after the end.
+async function playIntoLastScreen() {
+  await play(3)
+  if (!document.querySelector(".darkroom")) throw new Error("the last screen hasn't come")
 }
 
 const muteHere = () => press("m")
@@ -142,6 +162,17 @@ async function playCases() {
 
   await catchFirefly()
   await expectPaused(audible, "for a new note, after those that were cut off")
+
+  await loseStorm()
+  await play(0.2)
+  for (const from of [0.2, 0.3, 0.4]) {
+    await expect(audible, `${from} seconds after a storm is lost`, () => play(0.1))
+  }
+
+  await play(1)
+  await expect(silent, "from 1.5 seconds after a storm is lost", playIntoLastScreen)
+  await press("m")
+  await expect(silent, "for a storm that's lost while it's muted", () => loseStorm().then(playIntoLastScreen))
 }
 
 async function listen() {
