@@ -2,7 +2,7 @@
 import ./counting { count_overflowed, raise }
 import ./firefly { Firefly, Kind }
 import ./fixtures { ticks_per_second }
-import ./jar { Jar, drained, refilled, spilled }
+import ./jar { Jar, ticked }
 import ./path { Line }
 import ./spark { Spark }
 import ./tower { Tower }
@@ -164,59 +164,65 @@ pub fn Climb.tick(edit self, blowing: Side?) -> List<Event> {
 
   claim if @is_lost() and not old @is_lost() { @spark.is_lit() and @snaps == old @snaps }
 
-  var events = List<Event>()
-  if @has_ended() { return events }
-  (charge_before, snaps_before, highest_before) = (copy @charge, copy @snaps, copy @spark.highest)
+  if @has_ended() { return [] }
+  (snaps_before, highest_before) = (copy @snaps, copy @spark.highest)
   raise(edit @ticks)
+  var events = @move_arc(blowing)
+
+  prizes = @catch_fireflies()
+  earned = charge_of(prizes)
+  raise(edit @charge, amount: earned)
+
+  // Only fireflies fill the jar, so it's given just what they earned, and never a bonus.
+  if edit @jar is some(jar) {
+    jar = ticked(jar, @spark.is_lit(), earned, @snaps > snaps_before)
+  }
+
+  gaps = @pass_floors(highest_before)
+  raise(edit @charge, amount: clean_bonus * gaps.size)
+
+  events.append(payments(prizes, gaps))
+  if @is_finished() { events.push(:finished) }
+  if @is_lost() { events.push(:guttered) }
+
+  // The claims read the payments back from the events.
+  prove identical(catches_in(events), prizes) and identical(clean_gaps_in(events), gaps)
+  events
+}
+
+// Blows on the arc for a tick, and gives any jump, snap or restart.
+fn Climb.move_arc(edit self, blowing: Side?) -> List<Event> {
   @breath += ((blowing?.sign else 0.0) - @breath).clamp(-breath_change, breath_change)
   before = @spark.points()
   match @spark.tick(@breath) {
-    :jumped => events.push(:jumped(before))
+    :jumped => [:jumped(before)]
     :snapped => {
       raise(edit @snaps)
       @is_spoiled = true
-      events.push(:snapped(@spark.points()))
+      [:snapped(@spark.points())]
     }
-    :struck => events.push(:struck)
-    :climbed | :waited => {}
+    :struck => [:struck]
+    :climbed | :waited => []
   }
+}
 
-  prove if @spark.highest > highest_before { @spark.is_lit() == (@snaps == snaps_before) }
-  prizes = @catch_fireflies()
-  for i, prize in prizes {
-    invariant identical(catches_in(events), prizes[..i])
-    invariant @charge == old @charge + prizes[..i].sum(worth)
-    invariant events.count(event => event is :snapped(_)) == @snaps - old @snaps
-    invariant not events.any(event => event is :finished | :guttered)
-    invariant clean_gaps_in(events).is_empty()
+fn charge_of(prizes: [Catch]) -> Int {
+  claim result == prizes.sum(worth)
 
-    raise(edit @charge, amount: prize.charge())
-    events.push(:caught(prize))
-  }
+  var total = 0
+  for prize in prizes { raise(edit total, amount: prize.charge()) }
+  total
+}
 
-  if edit @jar is some(jar) {
-    if @spark.is_lit() { jar = drained(jar) }
-    jar = refilled(jar, @charge - charge_before)
-    if @snaps > snaps_before { jar = spilled(jar) }
-  }
+// An event for each thing that a tick has paid for.
+fn payments(prizes: [Catch], gaps: [F64]) -> List<Event> {
+  claim identical(catches_in(result), prizes) and identical(clean_gaps_in(result), gaps)
+  claim result.count(event => event is :snapped(_)) == 0
+  claim not result.any(event => event is :finished | :guttered)
 
-  // Only fireflies fill the jar, so the bonuses are paid after it has had its share.
-  gaps = @pass_floors(highest_before)
-  prove @keeps_floors(old self, gaps)
-  for i, gap in gaps {
-    invariant identical(catches_in(events), prizes) and identical(clean_gaps_in(events), gaps[..i])
-    invariant @charge == old @charge + prizes.sum(worth) + 20 * i
-    invariant events.count(event => event is :snapped(_)) == @snaps - old @snaps
-    invariant not events.any(event => event is :finished | :guttered)
-
-    raise(edit @charge, amount: clean_bonus)
-    events.push(:passed_clean(gap))
-  }
-
-  if @is_finished() { events.push(:finished) }
-  if @is_lost() { events.push(:guttered) }
-  prove identical(catches_in(events), prizes)
-  prove identical(clean_gaps_in(events), gaps)
+  var events = List<Event>()
+  for prize in prizes { events.push(:caught(prize)) }
+  for gap in gaps { events.push(:passed_clean(gap)) }
   events
 }
 

@@ -11,16 +11,26 @@ const dregs = 60
 
 pub type Jar = Int where 0 <= it <= brim
 
+// The order matters. A catch in the tick that drains the last drop still saves the storm, and a
+// snap spills from what the catch has added.
+pub fn ticked(jar: Jar, is_alight: Bool, kilovolts: Int, has_snapped: Bool) -> Jar {
+  require kilovolts >= 0
+
+  burnt = if is_alight { drained(jar) } else { jar }
+  filled = refilled(burnt, kilovolts)
+  if has_snapped { spilled(filled) } else { filled }
+}
+
 pub fn drained(jar: Jar) -> Jar { max(jar - 1, 0) }
 
-pub fn refilled(jar: Jar, kilovolts: Int) -> Jar {
+fn refilled(jar: Jar, kilovolts: Int) -> Jar {
   require kilovolts >= 0
 
   if kilovolts > (brim - jar) / ticks_per_kilovolt { return brim }
   jar + kilovolts * ticks_per_kilovolt
 }
 
-pub fn spilled(jar: Jar) -> Jar { max(jar - spill_ticks, min(jar, dregs)) }
+fn spilled(jar: Jar) -> Jar { max(jar - spill_ticks, min(jar, dregs)) }
 
 pub fn seconds_in(jar: Jar) -> Int {
   // It's rounded up, so it reads 0 only when it's empty.
