@@ -1,8 +1,8 @@
 // A storm's Leyden jar, with the seconds that it has left.
 import icons { Icon }
-import ./rules/ascent { Splash }
 import ./rules/fixtures { ticks_per_second }
 import ./rules/jar { Jar, brim, is_low, seconds_in }
+import ./rules/splash { Splash }
 
 pub view JarGauge(jar: Jar, splash: Splash?) {
   <div class="jar" class.low={is_low(jar)}>

@@ -2,7 +2,7 @@
 // age alone, so there are no particles to keep.
 import browser
 import math { tau }
-import ../rules/ascent { Flash, flash_ticks }
+import ../rules/flash { Flash, flash_ticks }
 import ../rules/path
 import ../rules/spark { Spark }
 import ../rules/vector { Vector }

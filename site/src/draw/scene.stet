@@ -1,7 +1,8 @@
 // One frame of the game, from the back to the front.
 import browser
 import ../rules/climb { Climb }
-import ../rules/ascent { Ascent, Flash }
+import ../rules/ascent { Ascent }
+import ../rules/flash { Flash }
 import ./flashes { draw_flash, draw_score }
 import ./camera { Camera }
 import ./fixtures { draw_baffle, draw_draft, draw_fan, draw_fan_arrows, draw_firefly }
