@@ -1,7 +1,7 @@
 // A storm's Leyden jar, with the seconds that it has left.
 import icons { Icon }
-import ./rules/fixtures { ticks_per_second }
 import ./rules/jar { Jar, brim, is_low, seconds_in }
+import ./rules/pace { ticks_per_second }
 import ./rules/splash { Splash }
 
 pub view JarGauge(jar: Jar, splash: Splash?) {

@@ -1,8 +1,8 @@
 // One climb of a tower: the arc, the player's breath, the fireflies, the score and any jar.
 import ./counting { count_overflowed, raise }
 import ./firefly { Firefly, Kind }
-import ./fixtures { ticks_per_second }
 import ./jar { Jar, ticked }
+import ./pace { ticks_per_second }
 import ./path { Line }
 import ./spark { Spark }
 import ./tower { Tower }

@@ -2,7 +2,8 @@
 // units per second.
 import math { pi }
 import ./arc { Arc, bead_count }
-import ./fixtures { glass_radius, keep_off_glass, tick_seconds }
+import ./fixtures { glass_radius, keep_off_glass }
+import ./pace { tick_seconds }
 import ./path
 import ./tower { Tower, half_width }
 import ./vector { Side, Vector }

@@ -40,6 +40,9 @@ spec fn snaps_in(traces: [Trace]) -> Int { traces.count(trace => trace.cause == 
 
 // Whether a picture that stops at `top` shows all of the light, with a little dark above it. A
 // trace's ink spreads less than 10 from its line, and a queen's star glows for 84.
+//
+// It says that nothing is over the top, and not that all is under it, because those differ for NaN.
+// That the arc's points are never NaN is only tested, so the prover would refuse `<= top`.
 pub spec fn Exposure.fits_under(self, top: F64) -> Bool {
   (every trace in @traces { trace.fits_under(top) })
     and (every trace in @ghosts { trace.fits_under(top) })

@@ -1,5 +1,5 @@
 // A firefly is caught by keeping a loop of the arc round it. Touching it isn't enough.
-import ./fixtures { tick_seconds }
+import ./pace { tick_seconds }
 import ./path
 import ./vector { Vector }
 

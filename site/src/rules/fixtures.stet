@@ -2,10 +2,6 @@
 import ./path { Segment }
 import ./vector { Side, Vector }
 
-// The rules move in ticks, so that a climb plays the same on every screen.
-pub const ticks_per_second = 60
-pub const tick_seconds = 1.0 / F64(ticks_per_second)
-
 // How far above and below a fan its draft is felt.
 pub const draft_radius = 130.0
 

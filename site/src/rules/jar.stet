@@ -1,5 +1,5 @@
 // The Leyden jar that feeds a storm's coil. It's measured in ticks of burning.
-import ./fixtures { ticks_per_second }
+import ./pace { ticks_per_second }
 
 pub const brim = 1800
 

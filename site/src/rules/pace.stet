@@ -1,5 +1,8 @@
-// How many ticks to play in each frame.
-import ./fixtures { tick_seconds }
+// The game's clock, and how many of its ticks to play in each frame.
+
+// The rules move in ticks, so that a climb plays the same on every screen.
+pub const ticks_per_second = 60
+pub const tick_seconds = 1.0 / F64(ticks_per_second)
 
 // A frame that takes longer than this slows the game down, so that it can't run on unseen.
 const longest_frame = 0.1
