@@ -52,7 +52,9 @@ spec fn clean_gaps_in(events: [Event]) -> [F64] {
 pub type Climb {
   pub readonly spark: Spark,
   pub readonly fireflies: List<Firefly>,
-  // The height of the gap at the top of each floor.
+  // The height of the gap at the top of each floor, as the floors were planned. Use this for
+  // anything about floors, such as counting, paying or drawing them. Only a restart goes by
+  // `Tower.gaps`, which says why.
   pub readonly floor_tops: List<F64>,
   pub readonly breath: F64 = 0.0,
   pub readonly ticks: Int = 0,

@@ -49,58 +49,59 @@ pub fn Floor.mirrored(self) -> Floor {
 
 fn flip(point: Vector) -> Vector { Vector(-point.x, point.y) }
 
-// The hint of the floor that a height is in.
-pub fn hint_at(floors: [Floor], height: F64) -> Text {
-  var top = 0.0
-  for floor in floors {
-    top += floor.height
-    if height < top { return floor.hint }
-  }
-
-  ""
+// The height at which each floor begins, and then that of the very top. So floor `i` runs from
+// edge `i` up to edge `i + 1`.
+fn edges_of(floors: [Floor]) -> List<F64> {
+  var edges: List<F64> = [0.0]
+  for i, floor in floors { edges.push(edges[i] + floor.height) }
+  edges
 }
 
-// The height of the gap at the top of each floor.
-fn tops_of(floors: [Floor]) -> List<F64> {
-  var tops = List<F64>(), top = 0.0
-  for floor in floors {
-    top += floor.height
-    tops.push(top)
-  }
-
-  tops
+// The hint of the floor that a height is in.
+pub fn hint_at(floors: [Floor], height: F64) -> Text {
+  index = edges_of(floors)[1..].find_where(top => height < top) else return ""
+  floors[index].hint
 }
 
 // A new climb up these floors, from the first to the last.
 pub fn stack(floors: [Floor], jar: Jar? = none) -> Climb {
-  var fans = List<Fan>(), baffles = List<Segment>(), fireflies = List<Firefly>(), base = Vector {}
-  for floor in floors {
+  edges = edges_of(floors)
+  var fireflies = List<Firefly>()
+  for i, floor in floors {
+    for firefly in floor.fireflies {
+      fireflies.push(Firefly { ..firefly, home: Vector(0.0, edges[i]) + firefly.home })
+    }
+  }
+
+  Climb(tower_of(floors), fireflies, floor_tops: edges[1..], jar: jar)
+}
+
+pub fn tower_of(floors: [Floor]) -> Tower {
+  edges = edges_of(floors)
+  var fans = List<Fan>(), baffles = List<Segment>()
+  for i, floor in floors {
+    base = Vector(0.0, edges[i])
     for fan in floor.fans { fans.push(Fan { ..fan, height: base.y + fan.height }) }
     for glass in floor.baffles {
       baffles.push(Segment { from: base + glass.from, to: base + glass.to })
     }
-
-    for firefly in floor.fireflies {
-      fireflies.push(Firefly { ..firefly, home: base + firefly.home })
-    }
-
-    base.y += floor.height
   }
 
-  (left, right) = (electrode(floors, :left), electrode(floors, :right))
-  Climb(Tower { left, right, fans, baffles }, fireflies, floor_tops: tops_of(floors), jar: jar)
+  (left, right) = (electrode(floors, edges, :left), electrode(floors, edges, :right))
+  Tower { left, right, fans, baffles }
 }
 
-fn electrode(floors: [Floor], side: Side) -> Electrode {
+fn electrode(floors: [Floor], edges: [F64], side: Side) -> Electrode {
   gap_x = side.sign * gap_width / 2.0
-  var points: List<Vector> = [Vector(gap_x, 0.0)], branches = List<Branch>(), base = 0.0
-  for floor in floors {
+  var points: List<Vector> = [Vector(gap_x, 0.0)], branches = List<Branch>()
+  for i, floor in floors {
+    (base, top) = (edges[i], edges[i + 1])
     var knots: List<Vector> = [Vector(gap_x, base)]
     for bend in floor.bends {
       knots.push(Vector(if side == :left { bend.left } else { bend.right }, base + bend.height))
     }
 
-    knots.push(Vector(gap_x, base + floor.height))
+    knots.push(Vector(gap_x, top))
     for point in curve_through(knots)[1..] {
       // The wandering dies away toward the gaps, so that they stay the narrowest places.
       freedom = (pi * (point.y - base) / floor.height).sin().powi(2)
@@ -111,8 +112,6 @@ fn electrode(floors: [Floor], side: Side) -> Electrode {
     for fork in floor.forks {
       if fork.side == side { branches.push(fork.branch(trunk, base)) }
     }
-
-    base += floor.height
   }
 
   Electrode { trunk: Wire { points }, branches }

@@ -36,7 +36,7 @@ test "opposite wires never meet, and are narrow only at the gaps between floors"
   for plan in floor_plans() {
     tower = stack(plan).spark.tower
     gaps = floor_heights(plan)
-    expect tower.gaps() == gaps
+    expect tower.gaps() == gaps and stack(plan).floor_tops == gaps[1..]
     for point in wires_of(tower.left).flat_map(wire => wire.points) {
       for right in wires_of(tower.right).filter(wire => wire.spans(point.y)) {
         width = right.at(point.y).x - point.x

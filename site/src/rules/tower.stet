@@ -38,6 +38,11 @@ pub fn Tower.is_narrow_gap(self, height: F64) -> Bool {
 
 // The heights of the narrow gaps. The two trunks bend at the same heights, so only those are tried.
 // The gap at the bottom, where the arc is first struck, always counts.
+//
+// These are for restarts. They're measured from the wires, so that the proof that an arc restarts
+// at a narrow gap holds for any tower, and doesn't trust how it was built. That's a search of the
+// whole wire, so the rest of the game uses `Climb.floor_tops`. In a tower that's stacked from the
+// game's floors, these are 0 and then those, which is only tested.
 pub fn Tower.gaps(self) -> List<F64> {
   claim result.size > 0 and identical(result[0], 0.0)
   claim every gap in result { @left.trunk.spans(gap) and @right.trunk.spans(gap) }
