@@ -2,10 +2,10 @@
 import browser
 import ./draw/camera { Camera }
 import ./draw/ink { Pen }
+import ./draw/machine { headroom }
 import ./draw/masonry { ground }
-import ./draw/print { headroom }
 import ./draw/scaling { draw_scaled, rows_needed }
-import ./draw/traces { draw_exposure, draw_star, draw_trace }
+import ./draw/traces { draw_exposure, draw_star, draw_trace, unexposed_color }
 import ./draw/wires { draw_wires }
 import ./game
 import ./rules/ascent { Ascent }
@@ -105,7 +105,7 @@ fn begin(film: HTMLCanvasElement, pen: Pen, width: F64, rows_shown: Int) {
   camera = Camera { width, height, focus: film_top(), anchor: Vector(0.5, 1.0), scale: scale() }
   film.width = width
   film.height = height
-  pen.fill_style = "#07060f"
+  pen.fill_style = unexposed_color
   pen.fill_rect(0, 0, width, height)
   camera.aim(pen)
 

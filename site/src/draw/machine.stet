@@ -4,6 +4,9 @@ import ../rules/vector { Side, Vector }
 import ./ink { Pen, block, circle, direction, disc, line }
 import ./masonry { ground }
 
+// The room that a picture leaves above the top gap, for the globes.
+pub const headroom = 130.0
+
 pub fn draw_coil(pen: Pen, strain: F64) {
   for side in Side.all {
     foot = Vector(side.sign * 72.0, ground + 62.0)

@@ -1,72 +1,37 @@
-// The finished photograph. A tower is too tall for one sheet, so it's cut into panels, which are
-// read from the bottom left to the top right.
+// Paints the finished photograph, as sheet.stet lays it out.
 import browser
 import ../rules/ascent { Ascent }
-import ../rules/floor { stack }
-import ../rules/tower { Tower, half_width }
-import ../rules/vector { Vector }
+import ../rules/floor { tower_of }
+import ../rules/tower { Tower }
 import ./camera { Camera }
+import ./caption { draw_caption }
 import ./fixtures { draw_baffle, draw_fan, draw_firefly }
-import ./ink { Pen }
+import ./ink { Pen, fill }
 import ./machine { draw_coil, draw_globes }
-import ./masonry { ground }
-import ./traces { draw_exposure }
+import ./sheet { Sheet, margin, panel_left, panel_width }
+import ./traces { draw_exposure, unexposed_color }
 import ./wires { draw_gaps, draw_wires }
-
-const panel_width = 2.0 * half_width
-const margin = 56.0
-const gutter = 20.0
-
-// The room above the top gap, for the globes.
-pub const headroom = 130.0
-
-// The height at which the last panel stops, if its wires end at `wires_top`.
-fn print_top(ascent: Ascent, wires_top: F64) -> F64 {
-  claim ascent.exposure.fits_under(result)
-
-  max(wires_top + headroom, ascent.exposure.top)
-}
 
 pub fn draw_print(canvas: HTMLCanvasElement, ascent: Ascent) {
   // It shows just the floors that a foot entered, though the arc may loop above them.
-  tower = stack(ascent.course.floors()[..ascent.floors_entered()]).spark.tower
-  whole_height = print_top(ascent, tower.top()) - ground
-
-  // This is the fewest panels that make the print wider than it's tall, but one floor isn't cut up.
-  count = if ascent.floors_entered() == 1 {
-    1.0
-  } else {
-    (whole_height / panel_width).sqrt().ceil()
-  }
-
-  panel_height = (whole_height / count).ceil()
-  width = 2.0 * margin + count * (panel_width + gutter) - gutter
-  caption_height = if ascent.course is :storm(_) { 3.0 * storm_letter_size(width) } else { 90.0 }
-  height = 2.0 * margin + panel_height + caption_height
-  canvas.width = width
-  canvas.height = height
+  tower = tower_of(ascent.course.floors()[..ascent.floors_entered()])
+  sheet = Sheet(ascent, tower.top())
+  canvas.width = sheet.width
+  canvas.height = sheet.height
   pen = canvas.get_context("2d") else return
   pen.fill_style = "#e9dfc8"
-  pen.fill_rect(0, 0, width, height)
-  for panel in 0..count.to_int_clamped() {
-    left = margin + F64(panel) * (panel_width + gutter)
-    anchor = Vector((left + half_width) / width, (margin + caption_height) / height)
+  pen.fill_rect(0, 0, sheet.width, sheet.height)
+  for panel in 0..sheet.panel_count {
     pen.save()
     pen.begin_path()
-    pen.rect(left, margin, panel_width, panel_height)
+    pen.rect(panel_left(panel), margin, panel_width, sheet.panel_height)
     pen.clip()
-    pen.fill_style = "#07060f"
-    pen.fill()
-    draw_panel(
-      pen,
-      Camera { width, height, focus: ground + F64(panel) * panel_height, anchor, scale: 1.0 },
-      ascent,
-      tower,
-    )
+    fill(pen, unexposed_color)
+    draw_panel(pen, sheet.camera(panel), ascent, tower)
     pen.restore()
   }
 
-  draw_caption(pen, width, height - margin, ascent)
+  draw_caption(pen, sheet.caption, margin, sheet.width - margin, sheet.height - margin)
 }
 
 fn draw_panel(pen: Pen, camera: Camera, ascent: Ascent, tower: Tower) {
@@ -90,25 +55,4 @@ fn draw_panel(pen: Pen, camera: Camera, ascent: Ascent, tower: Tower) {
   pen.global_alpha = 1
   pen.global_composite_operation = :lighter
   draw_exposure(pen, camera, ascent.exposure)
-}
-
-// A storm's print can be one panel wide or five, so its letters grow with it.
-fn storm_letter_size(width: F64) -> F64 { max(34.0, width / 55.0).round() }
-
-fn draw_caption(pen: Pen, width: F64, baseline: F64, ascent: Ascent) {
-  pen.fill_style = "#3a2f2a"
-  match ascent.course {
-    :tower(level) => {
-      pen.font = "italic 46px Georgia, serif"
-      pen.fill_text("The Climbing Spark, plate {level.numeral}. {level.title}", margin, baseline)
-      pen.text_align = :right
-      pen.fill_text(ascent.summary(), width - margin, baseline)
-    }
-    :storm(number) => {
-      (size, room) = (storm_letter_size(width), width - 2.0 * margin)
-      pen.font = "italic {size}px Georgia, serif"
-      pen.fill_text("The Climbing Spark, storm {number}", margin, baseline - 1.4 * size, room)
-      pen.fill_text(ascent.summary(), margin, baseline, room)
-    }
-  }
 }

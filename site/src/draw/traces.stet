@@ -11,6 +11,9 @@ import ./fixtures { firefly_hue }
 import ./ink { Pen, direction, fill, glow, light, line, outline, stroke }
 import ./plasma { crackled, glimmer_hue, strain_hue }
 
+// The color of the plate and the photograph, where no light has fallen.
+pub const unexposed_color = "#07060f"
+
 // The coil's current pulses, so a real ladder's photograph has bright rungs in it.
 const rung_ticks = 3 * trace_ticks
 
