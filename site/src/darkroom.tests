@@ -1,5 +1,8 @@
 import test_tabs { BrowserTab, TestColor, becomes_true, css, wait }
-import ./playing { are_zoom_buttons_clear, follow_route, hold, start, tally }
+import ./playing {
+  are_zoom_buttons_clear, follow_route, hold, look_away, start, tally, wait_for_file,
+  wait_for_last_screen,
+}
 import ./rules/floor { stack }
 import ./rules/levels { Level }
 import ./rules/vector { Vector }
@@ -36,9 +39,7 @@ test "a whole climb develops into a picture of where the arc went, which can be 
   expect printed_at(tab, 130.0, 400.0).r > 180 and printed_at(tab, 130.0, 400.0).g > 150
 
   tab.click("Save picture")
-
-  // The browser encodes the picture in real time, which one long simulated wait would skip.
-  while tab.downloads().is_empty() { wait(10ms) }
+  wait_for_file(tab)
   expect tab.downloads().size == 1
   expect tab.downloads()[0].name == "climbing-spark-cellar.png"
   expect tab.downloads()[0].body[1..4] == "PNG".bytes
@@ -69,7 +70,7 @@ test "a try that snapped stays in the picture, more faintly than the one that go
 
   // Only the failed try's loop went out to the left, and nothing went to the right.
   expect plate_color(tab, -130.0, 360.0).b > 20 and plate_color(tab, 130.0, 360.0) == unexposed
-  expect becomes_true(1m, () => tab.is_visible("Save picture"))
+  wait_for_last_screen(tab)
   expect tally(tab) == ["60 kV", "0 of 12", "1"]
   expect tab.texts(css(".missed")) == ["Caught every firefly", "Never snapped"]
   expect 20 < printed_at(tab, -130.0, 360.0).b < printed_at(tab, 0.0, 1500.0).b
@@ -99,7 +100,7 @@ test "a plate that was hidden catches up when the phone is turned back" {
 test "the last screen says in one line that the picture has to be saved, and never asks" {
   set_time_limit(5m)
   tab = start(:cellar)
-  tab.resize(160, 100)
+  look_away(tab)
   expect becomes_true(1m, () => tab.is_visible("The picture is kept only if you save it."))
   for (width, height) in [(390, 800), (844, 390), (1280, 800)] {
     tab.resize(width, height)
@@ -161,13 +162,13 @@ fn printed_wire(tab: BrowserTab) -> List<Int> {
 test "the photograph's wires are unbroken on a phone, and its file is still full size" {
   set_time_limit(10m)
   tab = start(:gallery)
-  tab.resize(160, 100)
+  look_away(tab)
   follow_route(tab, :gallery)
   tab.resize(390, 800)
   wait(250ms)
   expect is_unbroken(printed_wire(tab))
   tab.click("Save picture")
-  while tab.downloads().is_empty() { wait(10ms) }
+  wait_for_file(tab)
   file = tab.downloads()[0].body
   expect (file.be32(16), file.be32(20)) == (2312, 1612)
   expect file.size > 1_000_000
@@ -203,8 +204,8 @@ test "neither picture is left for the browser to shrink, on any screen or at any
     expect fits_screen(tab, "#plate", pixel_ratio, 1000.0, border: 1.0)
   }
 
-  tab.resize(160, 100)
-  expect becomes_true(1m, () => tab.is_visible("Save picture"))
+  look_away(tab)
+  wait_for_last_screen(tab)
   for (long, short, pixel_ratio) in screens {
     for (width, height) in [(long, short), (short, long)] {
       tab.resize(width, height, pixel_ratio: pixel_ratio)
@@ -225,7 +226,7 @@ test "neither picture is left for the browser to shrink, on any screen or at any
 // The width and height of the picture's file, whose name is given.
 fn saved_size(tab: BrowserTab, name: Str) -> (F64, F64) {
   tab.click("Save picture")
-  while tab.downloads().is_empty() { wait(10ms) }
+  wait_for_file(tab)
   file = tab.downloads()[0]
   expect file.name == name
   (F64(file.body.be32(16) else 0), F64(file.body.be32(20) else 0))
@@ -275,7 +276,7 @@ test "an idle storm runs low and is printed, with or without motion, and no key 
   watch.look_away()
   watch.blow_until(none, 1560)
   expect tab.texts(css(".jar span, .jar strong")) == ["Low!", "4 s"]
-  expect becomes_true(10s, () => tab.is_visible("Save picture"))
+  wait_for_last_screen(tab, within: 10s)
   tab.resize(640, 385)
   last_screen = tab.screen()
   for key in ["r", "p", "escape"] {
@@ -290,7 +291,7 @@ test "an idle storm runs low and is printed, with or without motion, and no key 
 test "the last tower's screen has no next tower, and its whole climb is printed" {
   set_time_limit(10m)
   tab = start(:spire)
-  tab.resize(160, 100)
+  look_away(tab)
   follow_route(tab, :spire)
   tab.resize(1280, 800)
   expect tally(tab) == ["580 kV", "20 of 20", "0"]
@@ -314,7 +315,7 @@ test "a storm is won on a phone, with its jar and floors in sight, and all 15 fl
     }
   }
 
-  expect becomes_true(5s, () => tab.is_visible("Save picture"))
+  wait_for_last_screen(tab, within: 5s)
   expect tab.texts(css("h1")) == ["You have climbed Storm 20270108"]
     and tab.is_visible("A new best!")
   expect tally(tab)[..2] == ["{watch.twin.climb.charge} kV", "15 of 15"] and tally(tab)[3] == "0"
@@ -365,7 +366,7 @@ fn expect_whole_picture(edit watch: Watch, caption: F64) {
     .any(down => is_lit(tab.color_at(css("#plate"), across, down)))
 
   watch.look_away()
-  expect becomes_true(5s, () => tab.is_visible("Save picture"))
+  wait_for_last_screen(tab, within: 5s)
   watch.resize(1280, 800)
   wait(250ms)
   (width, height) = saved_size(tab, "climbing-spark-{watch.twin.course.name()}.png")
@@ -393,7 +394,7 @@ test "a tower's high last loop shows whole" {
   expect tally(watch.tab) == ["80 kV", "0 of 12", "0"]
 }
 
-test "so does a high loop that snapped, though the next try finished low" {
+test "a high loop that snapped shows whole, though the next try finished low" {
   set_time_limit(5m)
   var watch = Watch(:cellar)
   watch.look_away()
@@ -407,7 +408,7 @@ test "so does a high loop that snapped, though the next try finished low" {
   expect_whole_picture(edit watch, 90.0)
 }
 
-test "so does a won storm's" {
+test "a won storm's high last loop shows whole" {
   set_time_limit(20m)
   var watch = watch_storm(4)
   watch.look_away()

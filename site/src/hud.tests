@@ -32,7 +32,7 @@ test "the panels keep clear of the arc and of each other, whatever the window's 
   expect_panels_clear(start(:stair), is_storm: false)
 }
 
-test "so do a storm's, with the longest number, and its jar and floors always show" {
+test "a storm's panels keep clear with the longest number, and its jar and floors always show" {
   set_time_limit(5m)
   tab = start_storm(99999999)
   expect tab.has_text(role(:status), "jar")

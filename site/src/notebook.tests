@@ -1,5 +1,5 @@
-import test_tabs { BrowserTab, becomes_true, css, wait }
-import ./playing { follow_route, open_game, start_storm, tally }
+import test_tabs { BrowserTab, css, wait }
+import ./playing { follow_route, look_away, open_game, start_storm, tally, wait_for_last_screen }
 import ./watching { watch_storm }
 
 with test_tabs
@@ -10,7 +10,7 @@ test "a poorer climb adds its seals to the saved ones, and the best charge stays
   tab.store(:local, "climbing-spark", `{"best":{"cellar":{"charge":90,"seals":["summit"]}}}`)
   expect tab.count(css(".earned")) == 1
   tab.click(css("#tower-cellar"))
-  expect becomes_true(1m, () => tab.is_visible("Save picture"))
+  wait_for_last_screen(tab)
   expect tab.texts(css(".missed")) == ["Caught every firefly"]
   tab.click("Choose a tower")
   tab.reload()
@@ -22,8 +22,8 @@ test "a poorer climb adds its seals to the saved ones, and the best charge stays
 // Climbs the first tower with no key, up to its last screen.
 fn climb_idly(tab: BrowserTab) {
   tab.click(css("#tower-cellar"))
-  tab.resize(160, 100)
-  expect becomes_true(1m, () => tab.is_visible("Save picture"))
+  look_away(tab)
+  wait_for_last_screen(tab)
   tab.resize(640, 385)
 }
 
@@ -51,7 +51,7 @@ test "a best from before the bonus stands until it's beaten" {
   expect first_best(tab) == "Best: 230 kV"
   tab.reload()
   tab.click(css("#tower-cellar"))
-  tab.resize(160, 100)
+  look_away(tab)
   follow_route(tab, :cellar)
   tab.resize(640, 385)
   tab.reload()
@@ -91,9 +91,9 @@ fn latest_storms(tab: BrowserTab) -> List<Text> { tab.texts(css(".latest")) }
 
 // Loses the storm that has just begun, on its first floor. Blowing right earns 30 kV on the way.
 fn lose_storm(tab: BrowserTab, key: Str) -> List<Text> {
-  tab.resize(160, 100)
+  look_away(tab)
   tab.key_down(key)
-  expect becomes_true(1m, () => tab.is_visible("Save picture"))
+  wait_for_last_screen(tab)
   tab.key_up(key)
   tab.resize(640, 385)
   tab.texts(css(".verdict"))

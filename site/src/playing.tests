@@ -40,6 +40,21 @@ pub fn start_on_phone() -> BrowserTab {
   tab
 }
 
+// Drawing is most of a test's time, so a window is this small for a long stretch in which it
+// doesn't look.
+pub const tiny_window = (160, 100)
+
+pub fn look_away(tab: BrowserTab) { tab.resize(tiny_window.0, tiny_window.1) }
+
+pub fn wait_for_last_screen(tab: BrowserTab, within: Duration = 1m) {
+  expect becomes_true(within, () => tab.is_visible("Save picture"))
+}
+
+// The browser encodes the picture in real time, which one long simulated wait would skip.
+pub fn wait_for_file(tab: BrowserTab) {
+  while tab.downloads().is_empty() { wait(10ms) }
+}
+
 // Whether the game is paused, and whether it's muted.
 pub fn switches(tab: BrowserTab) -> (Bool, Bool) {
   (tab.is_visible("Resume"), tab.count(css("[aria-pressed=true]")) == 1)
@@ -70,7 +85,7 @@ pub fn follow_route(tab: BrowserTab, level: Level) {
     }
   }
 
-  expect becomes_true(30s, () => tab.is_visible("Save picture"))
+  wait_for_last_screen(tab, within: 30s)
 }
 
 // Whether all three zoom buttons are on the last screen, and off its photograph and its words.

@@ -1,5 +1,7 @@
 import test_tabs { BoundingBox, BrowserTab, css, role, wait }
-import ./playing { length_percent, open_phone, start_on_phone, switches, tally }
+import ./playing {
+  length_percent, look_away, open_phone, start_on_phone, switches, tally, wait_for_file,
+}
 import ./rules/ascent { Ascent }
 import ./rules/vector { Vector }
 import ./watching { Watch }
@@ -43,10 +45,10 @@ fn tap_or_click(tab: BrowserTab, place: Vector, is_finger: Bool) {
   if is_finger { tab.finger_up() } else { tab.pointer_up() }
 }
 
-// Drawing is most of a test's time, so the window is tiny until these ticks have passed.
+// Looks away until these ticks have passed.
 fn skip_ticks(tab: BrowserTab, ticks: Int) {
   screen = tab.bounding_box(css("main"))
-  tab.resize(160, 100)
+  look_away(tab)
   wait(Duration.from_ms(1000 * ticks / 60))
   tab.resize(screen.width.to_int_clamped(), screen.height.to_int_clamped())
 }
@@ -64,7 +66,7 @@ test "a finger that's on the arrow as a storm's last screen comes doesn't lose t
   expect tally(tab)[..2] == ["60 kV", "3 of 15"]
 
   tab.tap("Save picture")
-  while tab.downloads().is_empty() { wait(10ms) }
+  wait_for_file(tab)
   wait(1s)
   expect tab.downloads().size == 1
 }
@@ -118,7 +120,7 @@ test "a finger or a mouse that's held from one screen to another does nothing wh
   }
 }
 
-test "so does a finger that's held into the last screen, on an arrow or under any of its buttons" {
+test "a finger that's held into the last screen does nothing, on an arrow or under any button" {
   set_time_limit(20m)
   (width, height) = each((390, 800), (844, 390))
   tab = start_on_phone()
@@ -140,7 +142,7 @@ test "so does a finger that's held into the last screen, on an arrow or under an
   }
 }
 
-test "so does a key that's held into the menu or the last screen, though a new press works" {
+test "a key that's held into the menu or the last screen does nothing, though a new press works" {
   set_time_limit(5m)
   key = each("enter", "space")
   tab = start_on_phone()
@@ -342,7 +344,7 @@ test "the last screen takes a second finger at once, while a thumb is still down
   // The file comes even if the screen is left at once.
   tap_with_second_finger(tab, button)
   expect tab.texts(css("h1")) == [heading]
-  while tab.downloads().is_empty() { wait(10ms) }
+  wait_for_file(tab)
   tab.finger_up()
   wait(1s)
   expect tab.texts(css("h1")) == [heading] and tab.downloads().size == 1

@@ -1,5 +1,5 @@
 import test_tabs { BrowserTab, css, wait }
-import ./playing { open_game }
+import ./playing { look_away, open_game }
 import ./rules/ascent { Ascent }
 import ./rules/routes { route_breath }
 import ./watching { is_white_hot }
@@ -28,7 +28,7 @@ test "the title's arc goes on to the second tower, earns nothing, and ignores R 
   set_time_limit(5m)
   tab = open_game()
   untouched = tab.screen()
-  tab.resize(160, 100)
+  look_away(tab)
   wait(39s)
   tab.resize(640, 385)
   wait(1s)

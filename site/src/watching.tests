@@ -1,6 +1,6 @@
 // Plays a tower both on the page and in a twin of its game, which says where on the canvas to look.
 import test_tabs { BoundingBox, BrowserTab, TestColor, css, wait }
-import ./playing { start, start_storm }
+import ./playing { start, start_storm, tiny_window }
 import ./rules/ascent { Ascent }
 import ./rules/levels { Level }
 import ./rules/path { Segment }
@@ -84,8 +84,7 @@ pub fn Watch.resize(edit self, width: Int, height: Int) {
   @window = Vector(F64(width), F64(height))
 }
 
-// Drawing is most of a test's time, so this is for a long stretch in which it doesn't look.
-pub fn Watch.look_away(edit self) { @resize(160, 100) }
+pub fn Watch.look_away(edit self) { @resize(tiny_window.0, tiny_window.1) }
 
 // The window's shorter side shows 770 of the tower, with the camera's height 30% of the way up.
 pub fn Watch.pixel_of(self, place: Vector) -> Vector {

@@ -1,5 +1,5 @@
 import test_tabs { TestColor, css, wait }
-import ../playing { follow_route, open_game, start, tally }
+import ../playing { follow_route, look_away, open_game, start, tally }
 import ../rules/vector { Vector }
 import ../watching { Watch, brightness }
 
@@ -127,7 +127,7 @@ test "less motion doesn't change a climb" {
   set_time_limit(10m)
   tab = start(:stair)
   tab.set_reduced_motion(true)
-  tab.resize(160, 100)
+  look_away(tab)
   follow_route(tab, :stair)
   expect tally(tab) == ["280 kV", "9 of 9", "0"]
 }
