@@ -1,34 +1,68 @@
 import clock { FakeClock }
-import test_tabs { BrowserTab, TestColor, css, open_blank_tab, wait }
-import ./playing { tally }
-import ./rules/floor { stack }
+import test_tabs { BrowserTab, open_blank_tab, wait }
+import ./pixels { PlateView, brightest_near, cellar_plate, is_unbroken, plate_column, storm_plate }
+import ./playing { start, tally }
+import ./rules/floor { tower_of }
+import ./rules/levels { Level }
 import ./rules/storm { storm_floors }
-import ./rules/vector { Vector }
 import ./watching { Watch, brightness, watch_storm }
 
 with test_tabs
 
-// A storm's plate is 720 wide and 4200 tall. This is its color at a place, if it begins at
-// `bottom`.
-fn color_on_plate(tab: BrowserTab, bottom: F64, place: Vector) -> TestColor {
-  box = tab.bounding_box(css("#plate"))
-  scale = (box.height - 2.0) / 4200.0
-  down = 1.0 + (bottom + 4200.0 - place.y) * scale
-  tab.color_at(css("#plate"), box.width / 2.0 + place.x * scale, down)
+fn plate_blue(tab: BrowserTab, height: F64) -> Int { cellar_plate.color_at(tab, 0.0, height).b }
+
+test "the plate is exposed as far as the arc has climbed, and starting over clears it" {
+  set_time_limit(2m)
+  tab = start(:cellar)
+  wait(3s)
+  expect plate_blue(tab, 160.0) > 50 and plate_blue(tab, 400.0) == 15
+  tab.press("r")
+  wait(250ms)
+  expect plate_blue(tab, 160.0) == 15
+}
+
+test "a plate that was hidden catches up when the phone is turned back" {
+  set_time_limit(2m)
+  tab = start(:cellar)
+  tab.resize(385, 640)
+  wait(3s)
+  tab.resize(640, 385)
+  wait(250ms)
+  expect plate_blue(tab, 160.0) > 50 and plate_blue(tab, 400.0) == 15
+}
+
+// This follows the left wire down from the top, where nothing has been exposed yet.
+fn plate_wire(tab: BrowserTab, level: Level) -> List<Int> {
+  tower = tower_of(level.floors())
+  plate = PlateView { bottom: -160.0, top: tower.top() + 130.0 }
+  List.filled_by(60, i => {
+    row = 20.5 + F64(i)
+    place = tower.left.trunk.at(plate.height_at(tab, row))
+    brightest_near(tab, "#plate", plate_column(tab, place.x), row)
+  })
+}
+
+test "the plate's wires are unbroken on a phone that's on its side" {
+  set_time_limit(2m)
+  tab = start(:gallery)
+  tab.resize(844, 390)
+  wait(250ms)
+  expect is_unbroken(plate_wire(tab, :gallery))
 }
 
 // Whether the wires ahead are where they should be, and the air is exposed just up to the arc.
 fn shows_from(watch: Watch, bottom: F64) -> Bool {
   (tower, height) = (watch.spark().tower, watch.spark().arc.height())
+  plate = storm_plate(bottom)
   between = List.filled_by(4, i => {
     y = [max(bottom, 0.0) + 40.0, height - 60.0, watch.spark().highest + 400.0, bottom + 4100.0][i]
     tower.left.trunk.at(y).toward(tower.right.trunk.at(y), 0.5)
   })
 
   wire = List.filled_by(12, i => tower.left.trunk.at(bottom + 2900.0 + 110.0 * F64(i)))
-  between.map(place => color_on_plate(watch.tab, bottom, place).b > 45)
+  between.map(place => plate.color_at(watch.tab, place.x, place.y).b > 45)
       == [true, true, false, false]
-    and wire.all(place => brightness(color_on_plate(watch.tab, bottom, place)) > 120)
+    and wire.all(place => brightness(plate.color_at(watch.tab, place.x, place.y)) > 120)
 }
 
 test "a storm's plate shows five floors, and follows the arc, by whole floors for less motion" {
@@ -74,9 +108,10 @@ test "a storm is the same tower by today's button, the field and its address, in
     tab.resize(1280, 800)
     wait(250ms)
     expect tally(tab)[2] == "0 of 43"
-    tower = stack(storm_floors(20270108)).spark.tower
+    tower = tower_of(storm_floors(20270108))
     for up in 100..4000 by 200 {
-      expect brightness(color_on_plate(tab, -160.0, tower.left.trunk.at(F64(up)))) > 120
+      wire = tower.left.trunk.at(F64(up))
+      expect brightness(storm_plate(-160.0).color_at(tab, wire.x, wire.y)) > 120
     }
   }
 }
