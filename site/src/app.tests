@@ -1,5 +1,5 @@
-import test_tabs { BrowserTab, css, role, wait }
-import ./playing { hold, length_percent, open_game, start, start_on_phone, switches, tally }
+import test_tabs { css, role, wait }
+import ./playing { hold, length_percent, open_game, start, switches, tally }
 
 with test_tabs
 
@@ -82,17 +82,6 @@ test "a pointer blows toward its side only while it's down, and can slide across
   expect tab.count(css(".blowing")) == 0
 }
 
-test "two fingers take turns, and a touch that's interrupted stops blowing" {
-  tab = start(:cellar)
-  tab.finger_down(css("#stage"), 100.0, 300.0)
-  tab.finger_down(css("#stage"), 500.0, 300.0, finger: 2)
-  expect tab.texts(css(".blowing")) == ["→"]
-  tab.finger_up(finger: 2)
-  expect tab.texts(css(".blowing")) == ["←"]
-  tab.cancel_touch()
-  expect tab.count(css(".blowing")) == 0
-}
-
 test "a pause stops the arc, and lets go of the keys" {
   set_time_limit(2m)
   key = each("p", "escape")
@@ -131,61 +120,6 @@ test "a key that switches something does so once for each press, however long it
     }
 
     tab.key_up(key)
-  }
-}
-
-test "a second finger mutes and pauses while the first is blowing" {
-  set_time_limit(2m)
-  tab = start_on_phone()
-  tab.finger_down(css("#stage"), 300.0, 700.0)
-  tab.finger_down("Mute", 15.0, 15.0, finger: 2)
-  tab.finger_up(finger: 2)
-  wait(500ms)
-  expect switches(tab) == (false, true) and tab.texts(css(".blowing")) == ["→"]
-  tab.finger_down("Pause", 15.0, 15.0, finger: 2)
-  tab.finger_up(finger: 2)
-  expect switches(tab) == (true, true)
-  tab.finger_up()
-  wait(500ms)
-  expect switches(tab) == (true, true)
-
-  tab.tap("Resume")
-  tab.tap("Mute")
-  wait(500ms)
-  expect switches(tab) == (false, false)
-}
-
-// P and p are a finger going down on the button and lifting, and B and b are one that blows. With
-// s, the finger on the button slides off it. C is a mouse's click, and E is the Enter key.
-fn act_out(tab: BrowserTab, button: Str, steps: Str) {
-  for step in steps.bytes {
-    match step {
-      'P' => tab.finger_down(button, 15.0, 15.0)
-      's' => tab.finger_move(button, 15.0, 150.0)
-      'p' => tab.finger_up()
-      'B' => tab.finger_down(css("#stage"), 300.0, 400.0, finger: 2)
-      'b' => tab.finger_up(finger: 2)
-      'C' => tab.click(button)
-      'E' => tab.press_in(button, "enter")
-      else => panic("there's no such step")
-    }
-  }
-
-  wait(500ms)
-}
-
-test "Mute and Pause act once for a press, whatever another finger does meanwhile" {
-  set_time_limit(5m)
-  button = each("Mute", "Pause")
-  tab = start_on_phone()
-  for steps in ["Pp", "C", "E", "BPpb", "BPbp", "PBpb", "PBbp", "BCb", "BEb", "Psp", "BPspb"] {
-    act_out(tab, button, steps)
-    acts = not steps.has('s')
-    expect (steps, switches(tab))
-      == (steps, (acts and button == "Pause", acts and button == "Mute"))
-    if acts {
-      tab.press(if button == "Pause" { "p" } else { "m" })
-    }
   }
 }
 

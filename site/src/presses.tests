@@ -1,6 +1,6 @@
 import test_tabs { BoundingBox, BrowserTab, css, role, wait }
 import ./playing {
-  length_percent, look_away, open_phone, start_on_phone, switches, tally, wait_for_file,
+  length_percent, look_away, open_phone, start, start_on_phone, switches, tally, wait_for_file,
 }
 import ./rules/ascent { Ascent }
 import ./rules/vector { Vector }
@@ -10,6 +10,10 @@ with test_tabs
 
 fn middle_of(box: BoundingBox) -> Vector {
   Vector(box.x + box.width / 2.0, box.y + box.height / 2.0)
+}
+
+fn middle_of_button(tab: BrowserTab, name: Str) -> Vector {
+  middle_of(tab.bounding_box(role(:button, name)))
 }
 
 fn right_arrow(tab: BrowserTab) -> Vector { middle_of(tab.bounding_boxes(css(".bellows"))[1]) }
@@ -43,6 +47,11 @@ fn slide(tab: BrowserTab, place: Vector, is_finger: Bool, finger: Int = 1) {
 fn tap_or_click(tab: BrowserTab, place: Vector, is_finger: Bool) {
   if is_finger { touch(tab, place) } else { press_mouse(tab, place) }
   if is_finger { tab.finger_up() } else { tab.pointer_up() }
+}
+
+fn tap_with_second_finger(tab: BrowserTab, button: Str) {
+  touch(tab, middle_of_button(tab, button), finger: 2)
+  tab.finger_up(finger: 2)
 }
 
 // Looks away until these ticks have passed.
@@ -166,14 +175,14 @@ test "Mute mutes and unmutes during a pause, and the climb then goes on from the
   is_finger = each(true, false)
   var watch = Watch(:cellar)
   tab = copy watch.tab
-  mute = middle_of(tab.bounding_box("Mute"))
+  mute = middle_of_button(tab, "Mute")
   for is_muted in [true, false] {
-    tap_or_click(tab, middle_of(tab.bounding_box("Pause")), is_finger)
+    tap_or_click(tab, middle_of_button(tab, "Pause"), is_finger)
     wait(1s)
     tap_or_click(tab, mute, is_finger)
     wait(1s)
     expect switches(tab) == (true, is_muted)
-    tap_or_click(tab, middle_of(tab.bounding_box("Resume")), is_finger)
+    tap_or_click(tab, middle_of_button(tab, "Resume"), is_finger)
     expect switches(tab) == (false, is_muted)
     watch.blow_until(:right, watch.twin.clock + 15)
     expect length_percent(tab) == watch.spark().length_percent()
@@ -211,7 +220,7 @@ test "anywhere else outside the menu resumes, and a drag between there and Mute 
   set_time_limit(5m)
   is_finger = each(true, false)
   tab = start_on_phone()
-  (mute, pause) = (middle_of(tab.bounding_box("Mute")), middle_of(tab.bounding_box("Pause")))
+  (mute, pause) = (middle_of_button(tab, "Mute"), middle_of_button(tab, "Pause"))
   for place in [pause, mute - Vector(45.0, 0.0), mute + Vector(0.0, 45.0), right_arrow(tab)] {
     go_to(tab, :menu)
     for (from, to) in [(mute, place), (place, mute)] {
@@ -229,9 +238,79 @@ test "anywhere else outside the menu resumes, and a drag between there and Mute 
   }
 }
 
-fn tap_with_second_finger(tab: BrowserTab, button: Str) {
-  touch(tab, middle_of(tab.bounding_box(role(:button, button))), finger: 2)
+test "two fingers take turns, and a touch that's interrupted stops blowing" {
+  tab = start(:cellar)
+  touch(tab, Vector(100.0, 300.0))
+  touch(tab, Vector(500.0, 300.0), finger: 2)
+  expect tab.texts(css(".blowing")) == ["→"]
   tab.finger_up(finger: 2)
+  expect tab.texts(css(".blowing")) == ["←"]
+  tab.cancel_touch()
+  expect tab.count(css(".blowing")) == 0
+}
+
+test "a second finger mutes and pauses while the first is blowing" {
+  set_time_limit(2m)
+  tab = start_on_phone()
+  touch(tab, right_arrow(tab))
+  tap_with_second_finger(tab, "Mute")
+  wait(500ms)
+  expect switches(tab) == (false, true) and tab.texts(css(".blowing")) == ["→"]
+  tap_with_second_finger(tab, "Pause")
+  expect switches(tab) == (true, true)
+  tab.finger_up()
+  wait(500ms)
+  expect switches(tab) == (true, true)
+
+  tab.tap("Resume")
+  tab.tap("Mute")
+  wait(500ms)
+  expect switches(tab) == (false, false)
+}
+
+// What's done to a button, and what a thumb does on the arrow meanwhile.
+type Step = touch | slide_off | lift | click | enter | thumb_down | thumb_up
+
+fn take_step(tab: BrowserTab, button: Str, step: Step) {
+  match step {
+    :touch => touch(tab, middle_of_button(tab, button))
+    :slide_off => slide(tab, middle_of_button(tab, button) + Vector(0.0, 135.0), true)
+    :lift => tab.finger_up()
+    :click => tab.click(button)
+    :enter => tab.press_in(button, "enter")
+    :thumb_down => touch(tab, right_arrow(tab), finger: 2)
+    :thumb_up => tab.finger_up(finger: 2)
+  }
+}
+
+const ways_to_press: List<List<Step>> = [
+  [:touch, :lift],
+  [:click],
+  [:enter],
+  [:thumb_down, :touch, :lift, :thumb_up],
+  [:thumb_down, :touch, :thumb_up, :lift],
+  [:touch, :thumb_down, :lift, :thumb_up],
+  [:touch, :thumb_down, :thumb_up, :lift],
+  [:thumb_down, :click, :thumb_up],
+  [:thumb_down, :enter, :thumb_up],
+  [:touch, :slide_off, :lift],
+  [:thumb_down, :touch, :slide_off, :lift, :thumb_up],
+]
+
+test "Mute and Pause act once for a press, whatever another finger does meanwhile" {
+  set_time_limit(5m)
+  button = each("Mute", "Pause")
+  tab = start_on_phone()
+  for steps in ways_to_press {
+    for step in steps { take_step(tab, button, step) }
+    wait(500ms)
+    acts = not steps.has(:slide_off)
+    expect (steps, switches(tab))
+      == (steps, (acts and button == "Pause", acts and button == "Mute"))
+    if acts {
+      tab.press(if button == "Pause" { "p" } else { "m" })
+    }
+  }
 }
 
 test "a second finger taps the menu's buttons, and the first then lifts without pressing anything" {
@@ -265,7 +344,7 @@ test "a finger that slides off a button, or scrolls the menu, presses nothing" {
   tap_with_second_finger(tab, "Pause")
   wait(1s)
   paused_at = length_percent(tab)
-  touch(tab, middle_of(tab.bounding_box(role(:button, "Start over"))), finger: 2)
+  touch(tab, middle_of_button(tab, "Start over"), finger: 2)
   slide(tab, middle_of(tab.bounding_box(css("h2"))), true, finger: 2)
   tab.finger_up(finger: 2)
   wait(1s)
