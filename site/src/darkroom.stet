@@ -7,13 +7,13 @@ import ./game
 import ./hud { Tally }
 import ./notebook
 import ./rules/honors { Seal, earned_by }
+import ./rules/levels { Level }
+import ./rules/storm { StormNumber }
 import ./seals { SealMark }
 import ./tap_button { TapButton }
 
 pub view Darkroom() {
   var has_save_failed = false
-  live course = game.ascent.course
-  live next = if @course is :tower(level) { level.next() } else { none }
 
   action save() {
     skip if running
@@ -33,51 +33,56 @@ pub view Darkroom() {
       </Zoomable>
     </div>
     <div class="report stack">
-      match @course {
-        :tower(level) => {
-          <h1><small>"You have climbed"</small> " {level.title}"</h1>
-          <Tally/>
-          <SealList/>
-        }
-        :storm(number) => {
-          ending = if game.ascent.climb.is_lost() {
-            "The jar ran dry in"
-          } else {
-            "You have climbed"
-          }
-          <h1><small>{ending}</small> " {@course.heading()}"</h1>
-          <Tally/>
-          if notebook.is_new_best {
-            <p class="verdict new">"A new best!"</p>
-          } else if notebook.storms.best_for(number) is some(best) {
-            <p class="verdict">"Not a new best. Yours is {best.words()}."</p>
-          }
-        }
+      match game.ascent.course {
+        :tower(level) => <TowerReport level={level} is_saving={save.running} on.save={save()}/>
+        :storm(number) => <StormReport number={number} is_saving={save.running} on.save={save()}/>
       }
-      <p class="keeping">"The picture is kept only if you save it."</p>
-      <div class="choices">
-        if @next is some(next) {
-          <TapButton class="primary" autofocus on.press={game.start(:tower(next))}>
-            "Next tower"
-          </TapButton>
-        }
-        if @course is :storm(_) {
-          <TapButton class="primary" autofocus on.press={game.start_over()}>"Same storm"</TapButton>
-          <TapButton on.press={game.start_random_storm()}>"Random storm"</TapButton>
-        }
-        <TapButton aria-busy={save.running} on.press={save()}>"Save picture"</TapButton>
-        if @course is :tower(_) {
-          <TapButton on.press={game.start_over()}>"Climb again"</TapButton>
-        }
-        <TapButton autofocus={@course is :tower(_) and @next is none} on.press={game.show_title()}>
-          "Choose a tower"
-        </TapButton>
-      </div>
       if @has_save_failed {
         <p role="alert">"This browser couldn't make a file of the picture."</p>
       }
     </div>
   </section>
+}
+
+view TowerReport(level: Level, is_saving: Bool, on.save) {
+  <h1><small>"You have climbed"</small> " {level.title}"</h1>
+  <Tally/>
+  <SealList/>
+  <Choices>
+    if level.next() is some(next) {
+      <TapButton class="primary" autofocus on.press={game.start(:tower(next))}>
+        "Next tower"
+      </TapButton>
+    }
+    <TapButton aria-busy={is_saving} on.press={on.save()}>"Save picture"</TapButton>
+    <TapButton on.press={game.start_over()}>"Climb again"</TapButton>
+    <TapButton autofocus={level.next() is none} on.press={game.show_title()}>
+      "Choose a tower"
+    </TapButton>
+  </Choices>
+}
+
+view StormReport(number: StormNumber, is_saving: Bool, on.save) {
+  live ending = if game.ascent.climb.is_lost() { "The jar ran dry in" } else { "You have climbed" }
+
+  <h1><small>{@ending}</small> " {game.ascent.course.heading()}"</h1>
+  <Tally/>
+  if notebook.is_new_best {
+    <p class="verdict new">"A new best!"</p>
+  } else if notebook.storms.best_for(number) is some(best) {
+    <p class="verdict">"Not a new best. Yours is {best.words()}."</p>
+  }
+  <Choices>
+    <TapButton class="primary" autofocus on.press={game.start_over()}>"Same storm"</TapButton>
+    <TapButton on.press={game.start_random_storm()}>"Random storm"</TapButton>
+    <TapButton aria-busy={is_saving} on.press={on.save()}>"Save picture"</TapButton>
+    <TapButton on.press={game.show_title()}>"Choose a tower"</TapButton>
+  </Choices>
+}
+
+view Choices(children: view()) {
+  <p class="keeping">"The picture is kept only if you save it."</p>
+  <div class="choices">children()</div>
 }
 
 view SealList() {
