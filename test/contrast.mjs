@@ -5,32 +5,18 @@ import { runInChromium } from "./chromium/run.mjs"
 
 const windows = [[1280, 800], [390, 800], [844, 390], [320, 454]]
 
-await runInChromium("test/contrast/look.js", async send => {
+await runInChromium("test/contrast/look.js", async ({ send, call, resize, lookAway, setMedia }) => {
   const failures = []
 
-  async function call(name, ...values) {
-    const expression = `${name}(...${JSON.stringify(values)})`
-    const reply = await send("Runtime.evaluate", { expression, awaitPromise: true, returnByValue: true })
-    if (reply.exceptionDetails) throw new Error(reply.result.description)
-    return reply.result.value
-  }
-
-  const resize = (width, height) =>
-    send("Emulation.setDeviceMetricsOverride", { width, height, deviceScaleFactor: 1, mobile: false })
-
   // Reduced motion stills a low jar's throb.
-  const forceColors = theme => send("Emulation.setEmulatedMedia", {
-    features: [
-      { name: "forced-colors", value: "active" },
-      { name: "prefers-color-scheme", value: theme },
-      { name: "prefers-reduced-motion", value: "reduce" },
-    ],
-  })
+  const forceColors = theme =>
+    setMedia({ "forced-colors": "active", "prefers-color-scheme": theme, "prefers-reduced-motion": "reduce" })
 
   // Each gauge has to look as full as the page says that it is, unless its share is given.
   async function expectAfter(course, ticks, key, given = {}) {
-    await resize(160, 100)
-    await call("play", course, ticks, key)
+    await lookAway()
+    await call("startClimb", course === "storm" ? 7 : "cellar")
+    await call("blow", key, ticks)
     const shares = { ...await call("sharesShown"), ...given }
     for (const theme of ["dark", "light"]) {
       await forceColors(theme)

@@ -3,36 +3,10 @@
 // to make a file. This does those to the built site, in Chromium.
 import { runInChromium } from "./chromium/run.mjs"
 
-// These run in the page.
-const textOf = selector => document.querySelector(selector)?.textContent ?? null
+const apology = "This browser couldn't make a file of the picture."
 
-// A property of an element's style, at each of these times in its animations.
-function stylesAt(selector, property, times) {
-  const element = document.querySelector(selector)
-  const animations = element.getAnimations()
-  return times.map(time => {
-    for (const animation of animations) animation.currentTime = time
-    return getComputedStyle(element)[property]
-  })
-}
-
-async function save(canMakeFile) {
-  const canvases = HTMLCanvasElement.prototype, { toBlob } = canvases
-  if (!canMakeFile) canvases.toBlob = done => setTimeout(done, 0, null)
-  await click(".choices [aria-busy]")
-  while (document.querySelector(".choices [aria-busy=true]")) await settle()
-  canvases.toBlob = toBlob
-}
-
-await runInChromium("test/contrast/look.js", async send => {
+await runInChromium("test/screens/probe.js", async ({ send, call, lookAway, setMedia }) => {
   const failures = []
-
-  async function call(action, ...values) {
-    const expression = `(${action})(...${JSON.stringify(values)})`
-    const reply = await send("Runtime.evaluate", { expression, awaitPromise: true, returnByValue: true })
-    if (reply.exceptionDetails) throw new Error(reply.result.description)
-    return reply.result.value
-  }
 
   function expect(what, actual, expected) {
     const [is, shouldBe] = [actual, expected].map(value => JSON.stringify(value))
@@ -42,32 +16,35 @@ await runInChromium("test/contrast/look.js", async send => {
   // Animations stand still unless they're moved, so a slow machine can't miss one.
   await send("Animation.setPlaybackRate", { playbackRate: 0 })
   await send("Page.setDownloadBehavior", { behavior: "deny" })
-  await send("Emulation.setDeviceMetricsOverride", { width: 160, height: 100, deviceScaleFactor: 1, mobile: false })
+  await lookAway()
 
-  await call("play", "tower", 0, null)
+  await call("startClimb", "cellar")
   for (const button of ["right", "middle", "left"]) {
     const mouse = type => send("Input.dispatchMouseEvent", { type, button, x: 150, y: 95, clickCount: 1 })
     await mouse("mousePressed")
     await call("settle")
-    expect(`With the ${button} button down, the blowing`, await call(textOf, ".blowing"), button === "left" ? "→" : null)
+    const blowing = await call("textOf", ".blowing")
+    expect(`With the ${button} button down, the blowing`, blowing, button === "left" ? "→" : null)
     await mouse("mouseReleased")
   }
 
   for (const motion of ["no-preference", "reduce"]) {
-    await send("Emulation.setEmulatedMedia", { features: [{ name: "prefers-reduced-motion", value: motion }] })
+    await setMedia({ "prefers-reduced-motion": motion })
     const isCalm = motion === "reduce"
-    await call("play", "storm", 1560, null)
-    expect(`With ${motion}, the jar's reading`, await call(textOf, ".jar"), "Low!4 s")
+    await call("startClimb", 7)
+    await call("blow", null, 1560)
+    expect(`With ${motion}, the jar's reading`, await call("textOf", ".jar"), "Low!4 s")
     const [rest, swollen] = ["matrix(1, 0, 0, 1, 0, 0)", "matrix(1.12, 0, 0, 1.12, 0, 0)"]
     expect(
       `With ${motion}, a low jar's throb`,
-      await call(stylesAt, ".glass", "transform", [0, 500, 1000, 1500]),
+      await call("stylesAt", ".glass", "transform", [0, 500, 1000, 1500]),
       isCalm ? ["none", "none", "none", "none"] : [rest, swollen, rest, swollen],
     )
 
-    while (await call(textOf, ".darkroom") === null) await call("playFrame", 5)
-    expect(`With ${motion}, the last screen's opacity`, await call(stylesAt, ".darkroom", "opacity", [0, 700]), [isCalm ? "1" : "0", "1"])
-    const filters = await call(stylesAt, ".print", "filter", [0, 1750, 3500])
+    while (await call("textOf", ".darkroom") === null) await call("playFrame", 5)
+    const opacities = await call("stylesAt", ".darkroom", "opacity", [0, 700])
+    expect(`With ${motion}, the last screen's opacity`, opacities, [isCalm ? "1" : "0", "1"])
+    const filters = await call("stylesAt", ".print", "filter", [0, 1750, 3500])
     expect(
       `With ${motion}, the photograph's developing`,
       filters.map(filter => filter.split(" ")[0]),
@@ -75,15 +52,13 @@ await runInChromium("test/contrast/look.js", async send => {
     )
 
     for (const canMakeFile of [false, true]) {
-      await call(save, canMakeFile)
+      await call("save", canMakeFile)
       expect(
         `After a save that ${canMakeFile ? "works" : "fails"}, the last screen`,
-        [await call(textOf, "h1"), await call(textOf, ".darkroom [role=alert]")],
-        ["The jar ran dry in Storm 7", canMakeFile ? null : "This browser couldn't make a file of the picture."],
+        [await call("textOf", "h1"), await call("textOf", ".darkroom [role=alert]")],
+        ["The jar ran dry in Storm 7", canMakeFile ? null : apology],
       )
     }
-
-    await call("click", ".choices button:last-of-type")
   }
 
   return failures

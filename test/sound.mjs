@@ -3,4 +3,7 @@
 // it, and reports what that heard.
 import { runInChromium } from "./chromium/run.mjs"
 
-await runInChromium("test/sound/listen.js")
+await runInChromium("test/sound/listen.js", async ({ call, lookAway }) => {
+  await lookAway()
+  return call("listen")
+})

@@ -1,6 +1,5 @@
-// Opens the built site in Chromium with a script added to it, and exits with what that script
-// reports, by going to /report? with a list of failures. If there's a `drive`, that gives the list
-// instead. It's passed a function that sends the tab a command of the DevTools protocol.
+// Opens the built site in Chromium, with player.js and then `script` added to the page. `check` is
+// given the tab, and returns a list of failures, which this prints before it exits.
 import { spawn } from "node:child_process"
 import { once } from "node:events"
 import { existsSync, mkdtempSync, readFileSync, rmSync } from "node:fs"
@@ -11,47 +10,44 @@ import { setTimeout } from "node:timers/promises"
 
 const { SITE, CHROME, CHROME_PATH, STET_NO_BROWSER_SANDBOX } = process.env
 
-export async function runInChromium(script, drive) {
-  let failures = ["the page never reported"]
-
+export async function runInChromium(script, check) {
+  const added = ["test/chromium/player.js", script].map(file => readFileSync(file, "utf8")).join("\n")
   const server = createServer((request, reply) => {
-    if (request.url.startsWith("/report?")) {
-      failures = JSON.parse(decodeURIComponent(request.url.split("?")[1]))
-      reply.end()
-      chromium.kill()
-    } else if (request.url.split("?")[0] === "/") {
+    if (request.url === "/") {
       const page = readFileSync(join(SITE, "index.html"), "utf8")
       reply.setHeader("content-type", "text/html")
-      reply.end(page.replace("<title>", `<script src="/added.js"></script><title>`))
-    } else {
-      const file = request.url === "/added.js" ? script : join(SITE, request.url)
-      if (!existsSync(file)) return reply.writeHead(404).end()
-      reply.setHeader("content-type", "text/javascript").end(readFileSync(file))
+      return reply.end(page.replace("<title>", `<script src="/added.js"></script><title>`))
     }
+
+    reply.setHeader("content-type", "text/javascript")
+    if (request.url === "/added.js") return reply.end(added)
+    const file = join(SITE, request.url)
+    if (existsSync(file)) reply.end(readFileSync(file))
+    else reply.writeHead(404).end()
   }).listen(0, "127.0.0.1")
   await once(server, "listening")
 
-  const address = `http://127.0.0.1:${server.address().port}/`
   const profile = mkdtempSync(join(tmpdir(), "spark-"))
   const chromium = spawn(CHROME || CHROME_PATH || "chromium", [
     ...(STET_NO_BROWSER_SANDBOX === "1" ? ["--no-sandbox"] : []),
     "--headless", "--disable-gpu", "--disable-background-networking",
-    "--window-size=500,300", `--user-data-dir=${profile}`,
-    ...(drive ? ["--remote-debugging-pipe", "about:blank"] : [address]),
-  ], { stdio: ["ignore", "ignore", "pipe", ...(drive ? ["pipe", "pipe"] : [])], timeout: 300_000 })
+    "--window-size=500,300", `--user-data-dir=${profile}`, "--remote-debugging-pipe", "about:blank",
+  ], { stdio: ["ignore", "ignore", "pipe", "pipe", "pipe"], timeout: 300_000 })
 
   // Its helpers share this pipe, so "close" waits until they've all stopped writing to the profile.
   chromium.stderr.resume()
-  chromium.on("close", () => {
-    server.close()
-    rmSync(profile, { recursive: true, force: true })
-    for (const failure of failures) console.error(failure)
-    process.exit(failures.length === 0 ? 0 : 1)
-  })
+  const closed = once(chromium, "close")
 
-  if (!drive) return
-  failures = await openTab(chromium, address).then(drive).catch(error => [String(error)])
+  const failures = await Promise.race([
+    openTab(chromium, `http://127.0.0.1:${server.address().port}/`).then(check),
+    closed.then(() => ["Chromium stopped before the check was over."]),
+  ]).catch(error => [String(error)])
+
   chromium.kill()
+  await closed
+  rmSync(profile, { recursive: true, force: true })
+  for (const failure of failures) console.error(failure)
+  process.exit(failures.length === 0 ? 0 : 1)
 }
 
 async function openTab({ stdio: [, , , commands, replies] }, url) {
@@ -63,6 +59,7 @@ async function openTab({ stdio: [, , , commands, replies] }, url) {
     for (const reply of messages.map(message => JSON.parse(message))) waiting.get(reply.id)?.(reply)
   })
 
+  // Sends the tab a command of the DevTools protocol.
   const send = (method, params = {}) => new Promise((done, fail) => {
     waiting.set(++sent, ({ result, error }) => error ? fail(new Error(error.message)) : done(result))
     commands.write(`${JSON.stringify({ id: sent, method, params, sessionId })}\0`)
@@ -75,5 +72,26 @@ async function openTab({ stdio: [, , , commands, replies] }, url) {
   // The page may still be loading.
   const isLoaded = { expression: "document.querySelector('main') !== null" }
   while (!(await send("Runtime.evaluate", isLoaded)).result.value) await setTimeout(50)
-  return send
+
+  // Calls one of the added scripts' functions, and gives its result.
+  async function call(name, ...values) {
+    const expression = `${name}(...${JSON.stringify(values)})`
+    const reply = await send("Runtime.evaluate", { expression, awaitPromise: true, returnByValue: true })
+    if (reply.exceptionDetails) throw new Error(reply.result.description)
+    return reply.result.value
+  }
+
+  const resize = (width, height) =>
+    send("Emulation.setDeviceMetricsOverride", { width, height, deviceScaleFactor: 1, mobile: false })
+
+  return {
+    send,
+    call,
+    resize,
+    // Drawing is most of a script's time, so this is for a long stretch in which it doesn't look.
+    lookAway: () => resize(160, 100),
+    setMedia: features => send("Emulation.setEmulatedMedia", {
+      features: Object.entries(features).map(([name, value]) => ({ name, value })),
+    }),
+  }
 }

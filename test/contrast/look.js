@@ -1,48 +1,4 @@
-// Plays the game in the page, by frames that this gives out, and reads a gauge as an eye would.
-const waiting = new Map()
-let requests = 0, now = 0
-window.requestAnimationFrame = callback => (waiting.set(++requests, callback), requests)
-window.cancelAnimationFrame = id => waiting.delete(id)
-
-function settle() {
-  const { port1, port2 } = new MessageChannel()
-  return new Promise(done => { port1.onmessage = done; port2.postMessage(0) })
-}
-
-async function playFrame(ticks) {
-  now += ticks * 1000 / 60
-  const due = [...waiting.values()]
-  waiting.clear()
-  for (const callback of due) callback(now)
-  await settle()
-}
-
-async function holdKey(key) {
-  document.querySelector("main")
-    .dispatchEvent(new KeyboardEvent("keydown", { key, code: key, bubbles: true }))
-  await settle()
-}
-
-async function click(selector) {
-  document.querySelector(selector).click()
-  await settle()
-}
-
-// Starts the "storm", which is number 7, or the first "tower", and plays with a key held, or none.
-async function play(course, ticks, key) {
-  await playFrame(0)
-  if (document.querySelector(".hud")) {
-    await click("[aria-label=Pause]")
-    await click("dialog .stack > button:last-of-type")
-  }
-
-  const field = document.querySelector("input")
-  field.value = "7"
-  field.dispatchEvent(new InputEvent("input", { bubbles: true }))
-  await click(course === "storm" ? "form button" : "#tower-cellar")
-  if (key) await holdKey(key)
-  for (let tick = 0; tick < ticks; tick += 5) await playFrame(5)
-}
+// Reads a gauge in the page as an eye would.
 
 // The page's tests check these figures.
 function sharesShown() {

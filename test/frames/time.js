@@ -12,56 +12,29 @@ const towerRoute = `
 
 const arrows = { L: "ArrowLeft", R: "ArrowRight" }
 
-function settle() {
-  const { port1, port2 } = new MessageChannel()
-  return new Promise(done => { port1.onmessage = done; port2.postMessage(0) })
-}
-
-// Each copy of the game gets its frames from here, and doesn't pause when the other has the focus.
-function takeOverFrames() {
-  const waiting = new Map()
-  let requests = 0, now = 0
-  window.requestAnimationFrame = callback => (waiting.set(++requests, callback), requests)
-  window.cancelAnimationFrame = id => waiting.delete(id)
-  window.addEventListener("blur", event => event.stopImmediatePropagation(), true)
-  window.playTicks = async ticks => {
-    now += ticks * 1000 / 60
-    const due = [...waiting.values()]
-    waiting.clear()
-    for (const callback of due) callback(now)
-    await settle()
-  }
-}
+// A copy of the game mustn't pause when the other takes the focus.
+addEventListener("blur", event => event.stopImmediatePropagation(), true)
 
 function resize(frame, width, height) {
   Object.assign(frame.style, { position: "fixed", width: `${width}px`, height: `${height}px` })
 }
 
 // Follows the route in a small window, where drawing is quick.
-async function climb(address, button, route) {
+async function climb(course, route) {
   const frame = document.body.appendChild(document.createElement("iframe"))
   resize(frame, 160, 100)
-  frame.src = address
-  while (!frame.contentDocument?.querySelector(button)) await new Promise(done => setTimeout(done))
+  frame.src = "/"
+  while (!frame.contentDocument?.querySelector(".title")) await new Promise(done => setTimeout(done))
   const page = frame.contentWindow
-  await page.playTicks(0)
-  page.document.querySelector(button).click()
-  await settle()
-  const send = (type, key) => page.document.querySelector("main")
-    .dispatchEvent(new page.KeyboardEvent(type, { key, code: key, bubbles: true }))
-  for (const [, steps, letter] of route.matchAll(/(\d+)(\S)/g)) {
-    if (arrows[letter]) send("keydown", arrows[letter])
-    for (let step = 0; step < steps; step++) await page.playTicks(5)
-    if (arrows[letter]) send("keyup", arrows[letter])
-  }
-
+  await page.startClimb(course)
+  for (const [, steps, letter] of route.matchAll(/(\d+)(\S)/g)) await page.blow(arrows[letter], 5 * steps)
   return frame
 }
 
 // Reading a pixel makes the browser do the drawing that it has put off.
 async function timeFrame({ contentWindow: page }) {
   const start = performance.now()
-  await page.playTicks(1)
+  await page.playFrame(1)
   for (const canvas of page.document.querySelectorAll("canvas")) {
     canvas.getContext("2d").getImageData(0, 0, 1, 1)
   }
@@ -72,8 +45,8 @@ async function timeFrame({ contentWindow: page }) {
 const median = times => times.toSorted((a, b) => a - b)[times.length >> 1]
 
 async function compare() {
-  const storm = await climb("/?storm=20270108", "form button", stormRoute)
-  const tower = await climb("/", "#tower-spire", towerRoute)
+  const storm = await climb(20270108, stormRoute)
+  const tower = await climb("spire", towerRoute)
   const failures = []
   for (const [width, height] of [[390, 800], [844, 390]]) {
     const [stormTimes, towerTimes] = [[], []]
@@ -89,14 +62,7 @@ async function compare() {
     }
   }
 
-  const floors = storm.contentDocument.querySelector("#floors")?.textContent
+  const floors = storm.contentWindow.textOf("#floors")
   if (floors !== "14 of 15") failures.push(`The storm should be on floor 15, but shows ${floors}.`)
   return failures
-}
-
-takeOverFrames()
-if (window === top) {
-  addEventListener("load", () => compare()
-    .catch(error => [String(error)])
-    .then(failures => location.assign(`/report?${encodeURIComponent(JSON.stringify(failures))}`)))
 }

@@ -1,43 +1,32 @@
-// Plays the game in the page, and listens to it. Its sound is rendered offline, in step with frames
-// that this gives out, so the samples are the same however slow the machine is.
-const frameSeconds = 0.05
+// Plays the game in the page, and listens to it. Its sound is rendered offline, in step with its
+// frames, so the samples are the same however slow the machine is.
+const frameTicks = 3
+const frameSeconds = frameTicks / 60
 const sampleRate = 23040 // A frame is then a whole number of Web Audio's blocks.
 const audio = new OfflineAudioContext(1, 240 * sampleRate, sampleRate)
 window.AudioContext = function () { return audio }
 
-const waiting = new Map()
-let frames = 0, requests = 0, rendering
-window.requestAnimationFrame = callback => (waiting.set(++requests, callback), requests)
-window.cancelAnimationFrame = id => waiting.delete(id)
+let frames = 0, rendering
 
-const settle = () => new Promise(done => setTimeout(done))
-
-async function playFrame() {
+// Renders a frame's worth of sound, and then plays that frame.
+async function hearFrame() {
   const reached = audio.suspend(++frames * frameSeconds)
   if (rendering) audio.resume()
   else rendering = audio.startRendering()
   await reached
-  const due = [...waiting.values()]
-  waiting.clear()
-  for (const callback of due) callback(1000 * frames * frameSeconds)
-  await settle()
+  await playFrame(frameTicks)
 }
 
 async function play(seconds) {
-  for (let i = 0; i < Math.round(seconds / frameSeconds); i++) await playFrame()
-}
-
-async function sendKey(type, key, code = key) {
-  document.activeElement.dispatchEvent(new KeyboardEvent(type, { key, code, bubbles: true }))
-  await settle()
+  for (let i = 0; i < Math.round(seconds / frameSeconds); i++) await hearFrame()
 }
 
 async function press(...letters) {
   for (const letter of letters) await sendKey("keydown", letter, `Key${letter.toUpperCase()}`)
 }
 
-async function click(selector) {
-  document.querySelector(selector).click()
+async function muteInMenu() {
+  await click("dialog [aria-label=Mute]")
   await play(0.3)
 }
 
@@ -46,14 +35,14 @@ async function catchFirefly() {
   await press("r")
   await play(3.2)
   await sendKey("keydown", "ArrowRight")
-  while (document.querySelector(".tally dd").textContent === "0 kV") await playFrame()
+  while (textOf(".tally dd") === "0 kV") await hearFrame()
   await sendKey("keyup", "ArrowRight")
 }
 
 // Starts over, and stops in the frame that passes the first floor.
 async function passCleanFloor() {
   await press("r")
-  while (document.querySelector(".tally dd").textContent !== "20 kV") await playFrame()
+  while (textOf(".tally dd") !== "20 kV") await hearFrame()
 }
 
 // Starts over, snaps at tick 279, and stops just after the first floor is passed, at tick 817.
@@ -68,21 +57,13 @@ async function passSpoiledFloor() {
 // A climb is saved in the tick that it reaches the top.
 async function reachTop() {
   await press("r")
-  while (!localStorage.getItem("climbing-spark")) await playFrame()
+  while (!localStorage.getItem("climbing-spark")) await hearFrame()
 }
 
-// Starts storm 7 from a climb's pause menu, or from its own last screen, and stops as it's lost.
+// Starts storm 7, and stops in the frame that loses it.
 async function loseStorm() {
-  if (document.querySelector(".hud")) {
-    await press("p")
-    await click("dialog .stack > button:last-of-type")
-    const field = document.querySelector("input")
-    field.value = "7"
-    field.dispatchEvent(new InputEvent("input", { bubbles: true }))
-  }
-
-  await click("form button, .choices .primary")
-  while (document.querySelector(".jar strong").textContent !== "0 s") await playFrame()
+  await startClimb(7)
+  while (textOf(".jar strong") !== "0 s") await hearFrame()
 }
 
 // The last screen comes 100 ticks after the end.
@@ -131,7 +112,7 @@ async function playCases() {
   await expect(audible, "once it's unmuted")
 
   for (const level of [silent, audible]) {
-    await expectPaused(silent, "as the menu's Mute is pressed", () => click("dialog [aria-label=Mute]"))
+    await expectPaused(silent, "as the menu's Mute is pressed", muteInMenu)
     await expect(level, "after the menu's Mute was pressed")
   }
 
@@ -176,8 +157,8 @@ async function playCases() {
 }
 
 async function listen() {
-  while (!document.querySelector("#tower-cellar")) await settle()
-  await click("#tower-cellar")
+  await startClimb("cellar")
+  await play(0.3)
   await playCases()
   audio.resume()
   const samples = (await rendering).getChannelData(0)
@@ -187,7 +168,3 @@ async function listen() {
     return level(peak) ? [] : [`The game should be ${level.name} ${when}, but its peak is ${peak}.`]
   })
 }
-
-listen()
-  .catch(error => [String(error)])
-  .then(failures => location.assign(`/report?${encodeURIComponent(JSON.stringify(failures))}`))
