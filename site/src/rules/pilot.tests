@@ -1,7 +1,9 @@
 // A good player, for tests. It knows where to blow on each kind of floor, wherever that stands.
+import ./ascent { Ascent }
 import ./climb { Climb }
 import ./floor { Floor }
 import ./floors
+import ./storm { StormNumber, storm_floors }
 import ./vector { Side }
 
 // It changes its breath only this often, which is one frame of a page test.
@@ -81,4 +83,12 @@ pub fn pass_floors(edit climb: Climb, plan: [Floor]) -> List<Side?>? {
   }
 
   breaths
+}
+
+// The pilot's way up a storm, in the letters of routes.stet, with one for each step.
+// test/frames.mjs asks for this.
+pub fn flight_letters(number: StormNumber) -> Text {
+  var climb = Ascent(:storm(number)).climb
+  breaths = pass_floors(edit climb, storm_floors(number)) else panic("the pilot snaps")
+  breaths.map(side => if side == :left { "L" } else if side == :right { "R" } else { "." }).join("")
 }
