@@ -1,7 +1,7 @@
 import test_tabs { BrowserTab, becomes_true, css, wait }
 import ./pixels { Print, brightest_near, cellar_print, is_unbroken, saved_size, unexposed }
 import ./playing {
-  are_zoom_buttons_clear, follow_route, look_away, start, tally, wait_for_file,
+  are_zoom_buttons_clear, follow_route, look_away, open_game, start, tally, wait_for_file,
   wait_for_last_screen,
 }
 import ./rules/floor { tower_of }
@@ -9,6 +9,19 @@ import ./rules/levels { Level }
 import ./watching { brightness, watch_storm }
 
 with test_tabs
+
+test "README.md's first climb runs as it's shown" {
+  set_time_limit(5m)
+  tab = open_game()
+  tab.press("enter")
+  look_away(tab)
+  wait(36s)
+  expect tab.texts(css("h1")) == ["I · The Cellar Coil"]
+  wait(1s)
+  expect tab.texts(css("h1")) == ["You have climbed The Cellar Coil"]
+  expect tab.texts(css(".tally dt")) == ["Charge", "Fireflies", "Snaps"]
+  expect tally(tab) == ["80 kV", "0 of 12", "0"] and tab.is_visible("Climb again")
+}
 
 test "a whole climb develops into a picture of where the arc went, which can be saved" {
   set_time_limit(5m)
