@@ -8,6 +8,9 @@ const glide_ticks = relight_ticks - snap_view_ticks - gap_view_ticks
 
 // The camera trails a lit arc. In the dark, it glides from the snap to the gap.
 pub fn next_focus(focus: F64, spark: Spark) -> F64 {
+  // This comes before the spark's own tick, so it's at the gap as the last 15 ticks of dark begin.
+  claim if 0 < spark.dark_ticks <= 16 { spark.tower.is_highest_gap_passed(result, spark.highest) }
+
   if spark.is_lit() { return focus + (spark.arc.height() - focus) * 0.08 }
   ticks_to_go = spark.dark_ticks - gap_view_ticks
   if ticks_to_go > glide_ticks { return focus }
